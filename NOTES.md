@@ -1,0 +1,23 @@
+# Notes
+
+## Open questions about the spec
+- **Can trains pass a blockage on the other track?** Here they can't: a blockage closes both tracks.
+- **Is the power always cut at a blockage?** The spec doesn't say, so every stretch gets two
+  answers, one with the power on and one with every section that feeds it switched off.
+- **Which trains are "available" to a piece of line that's cut off?** No train can pass the
+  blockage, so a piece gets only those that are sure to be on it when the timetable is kept, and the
+  spares that wait at its stations. This is stricter than sharing out the line's fleet.
+- **Do lines branch, loop or share track?** Here each line has its own two tracks between two
+  terminals. Lines meet at stations, and may share power sections. A file that suggests otherwise is
+  refused, since a plan for it could send one line's trains into another's blockage.
+- **Are buses limited?** The spec only limits trains, so a page says how many buses to order.
+
+## Rules that must always hold
+1. No train is sent onto track that's blocked or has no power, even to turn around.
+2. Trains only reverse at a crossover that allows it, and no more often than it can turn them.
+3. A plan never needs more trains than are available, and has enough for the frequency it promises.
+4. Every station is listed as served by train, served by bus or closed, and its message says the
+   same.
+5. Every blockage is in the index, and the page that it leads to is the answer to that blockage.
+6. Nobody is stranded needlessly: track that can have trains has them, and buses bridge the rest.
+7. Writing a playbook never leaves half of one, and never removes anybody else's files.
