@@ -1,0 +1,104 @@
+// The subway as the planners describe it.
+
+pub const max_seconds = 24 * 60 * 60
+pub const max_count = 1_000_000
+
+pub type Seconds = Int where 1 <= it <= max_seconds
+pub type Count = Int where 0 <= it <= max_count
+pub type Berths = Int where 1 <= it <= max_count
+
+// A side of a station, in the order that its line lists the stations.
+pub type Side = before | after
+
+pub data Crossover {
+  turn: Seconds,       // From a train's arrival to its departure the other way.
+  berths: Berths = 1,  // How many trains can be turning at once.
+  side: Side? = none,  // The tunnel that it lies in, or none if it's within the station.
+  from: Side? = none,  // The only side that it takes trains from, or none if it takes both.
+}
+
+// The shortest interval at which it can turn one train after another.
+pub fn Crossover.spacing(self) -> Int { Int(@turn).ceil_div(@berths) }
+
+// One line's platforms at a station. Lines that name the same station meet there.
+pub data Stop {
+  station: Text,
+  crossovers: List<Crossover> = [],
+  spares: Count = 0,
+  has_bus_stop: Bool = true,
+}
+
+// Returns the crossover that can most often reverse the trains that come from this side. To use one
+// on the far side, a train has to run past the platform and into the next tunnel.
+pub fn Stop.best_crossover(self, from: Side, is_far_side_open: Bool) -> Crossover? {
+  usable = @crossovers.filter(crossover => {
+    takes_them = crossover.from is none or crossover.from == from
+    takes_them and (crossover.side is none or crossover.side == from or is_far_side_open)
+  })
+
+  usable.min_by(crossover => (crossover.spacing(), crossover.turn))
+}
+
+// Both tracks between two neighboring stops.
+pub data Tunnel { run: Seconds, bus: Seconds, section: Text }
+
+// The time that a train takes through these tunnels, one way.
+pub fn running_time(tunnels: [Tunnel]) -> Int { tunnels.sum(tunnel => Int(tunnel.run)) }
+
+pub fn spare_trains(stops: [Stop]) -> Int { stops.sum(stop => Int(stop.spares)) }
+
+// Tunnel i joins stops i and i + 1. Only `Line.new` makes a Line, so its normal service can run.
+pub type Line {
+  pub readonly name: Text,
+  pub readonly interval: Seconds,  // Between trains in normal service.
+  pub readonly trains: Count,      // All that the line has, including the spares.
+  pub readonly stops: List<Stop>,
+  pub readonly tunnels: List<Tunnel>,
+  pub readonly first_turn: Seconds,  // How long normal service takes to turn at each terminal.
+  pub readonly last_turn: Seconds,
+}
+  claim @tunnels.size >= 1 and @stops.size == @tunnels.size + 1
+
+pub type LineProblem =
+  | too_short
+  | cannot_turn(terminal: Text)
+  | turns_too_slowly(terminal: Text, spacing: Int)
+  | too_few_trains(running: Int, spares: Int)
+
+pub fn Line.new(
+  name: Str,
+  interval: Seconds,
+  trains: Count,
+  take stops: List<Stop>,
+  take tunnels: List<Tunnel>,
+) -> Line {
+  if tunnels.is_empty() or stops.size != tunnels.size + 1 { fail LineProblem.too_short }
+
+  first_turn = terminal_turn(stops[0], :after, interval)
+  last_turn = terminal_turn(stops[tunnels.size], :before, interval)
+  running = (2 * running_time(tunnels) + first_turn + last_turn).ceil_div(interval)
+  spares = spare_trains(stops)
+  if running + spares > trains { fail LineProblem.too_few_trains(running, spares) }
+
+  Line { name, interval, trains, stops, tunnels, first_turn, last_turn }
+}
+
+fn terminal_turn(terminal: Stop, from: Side, interval: Seconds) -> Seconds {
+  crossover = terminal.best_crossover(from, is_far_side_open: false)
+    else fail LineProblem.cannot_turn(terminal.station)
+  if crossover.spacing() > interval {
+    fail LineProblem.turns_too_slowly(terminal.station, crossover.spacing())
+  }
+
+  crossover.turn
+}
+
+pub fn Line.station(self, stop: Int) -> Str { @stops[stop].station }
+
+// How replacement buses run, wherever they're needed.
+pub data Buses { interval: Seconds, turn: Seconds }
+
+pub data Network { name: Text, buses: Buses, lines: List<Line> }
+
+// Writes a time as the planners do, such as 4:30.
+pub fn clock_text(seconds: Int) -> Text { "{seconds / 60}:{(seconds % 60).zero_pad(2)}" }

@@ -1,0 +1,39 @@
+fn stop_with(crossovers: [Crossover]) -> Stop { Stop { station: "A", crossovers: copy crossovers } }
+
+test "a crossover beyond the platform needs the tunnel that it lies in" {
+  stop = stop_with([Crossover { turn: 240, side: :after }])
+  expect stop.best_crossover(:before, is_far_side_open: false) is none
+  expect stop.best_crossover(:before, is_far_side_open: true) is not none
+  expect stop.best_crossover(:after, is_far_side_open: false) is not none
+}
+
+test "a one-way crossover only takes trains from its side" {
+  stop = stop_with([Crossover { turn: 240, from: :before }])
+  expect stop.best_crossover(:before, is_far_side_open: false) is not none
+  expect stop.best_crossover(:after, is_far_side_open: true) is none
+}
+
+test "the best crossover turns trains most often, and then soonest" {
+  single = Crossover { turn: 200 }
+  double = Crossover { turn: 300, berths: 2 }
+  quick = Crossover { turn: 150 }
+  expect stop_with([single, double]).best_crossover(:after, false) == double
+  expect stop_with([single, double, quick]).best_crossover(:after, false) == quick
+}
+
+// A round trip takes 2 * 6:00 of running and 2 * 4:00 of turning.
+fn shuttle(interval: Seconds, trains: Count, spares: Count = 0) -> Line {
+  terminal = stop_with([Crossover { turn: 240 }])
+  stops = [terminal, Stop { ..terminal, station: "B", spares }]
+  Line.new("Red", interval, trains, copy stops, [Tunnel { run: 360, bus: 600, section: "R" }])
+}
+
+test "a line has to be able to run its normal service" {
+  expect shuttle(240, 5).first_turn == 240
+  expect shuttle(240, 4) fails :too_few_trains(5, 0)
+  expect shuttle(240, 5, spares: 1) fails :too_few_trains(5, 1)
+  expect shuttle(239, 9) fails :turns_too_slowly("A", 240)
+  expect Line.new("Red", 240, 9, [stop_with([])], []) fails :too_short
+}
+
+expect clock_text(65) == "1:05" and clock_text(3600) == "60:00"
