@@ -1,0 +1,72 @@
+import ./samples { riverton, riverton_text }
+
+// Returns what the reader says of the example once some of its text has been replaced.
+fn complaint(before: Str, after: Str) -> Text {
+  _ = read(riverton_text().replace(before, after)) catch mistake {
+    return "{mistake.row}: {mistake.message}"
+  }
+
+  "accepted"
+}
+
+test "the example is read as it's written" {
+  subway = riverton()
+  red = subway.lines[0]
+  expect subway.name == "Riverton Metro" and subway.buses == Buses { interval: 300, turn: 180 }
+  expect subway.lines.map(line => line.stops.size) == [10, 7, 3]
+  expect red.interval == 240 and red.trains == 17
+  expect red.stops[0]
+    == Stop { station: "Airport", spares: 2, crossovers: [Crossover { turn: 300, berths: 2 }] }
+  expect red.stops[2].crossovers == [Crossover { turn: 270, side: :before }]
+  expect red.stops[7].crossovers == [Crossover { turn: 240, from: :after }]
+  expect red.stops[5] == Stop { station: "Old Town", has_bus_stop: false }
+  expect red.tunnels[4] == Tunnel { run: 90, bus: 360, section: "Downtown" }
+}
+
+test "a file from Windows reads the same" {
+  expect read("\u{feff}" + riverton_text().replace("\n", "\r\n")).lines[2].station(2) == "Zoo"
+}
+
+test "rows have to come in order" {
+  expect read("") fails Mistake { row: 1, .. }
+  expect read("network A\nbuses every 5 turn 3") fails Mistake { row: 2, .. }
+  expect complaint("buses every", "# every").starts_with("5: expected buses")
+  expect complaint("station Hospital", "") == "28: expected a station"
+  expect complaint("tunnel run 4:00", "#") == "9: two stations need a tunnel between them"
+  expect complaint("station Hospital", "network B") == "27: there's already a network row"
+  expect complaint("line Green", "line Gray every 5 trains 1\nline Green")
+    == "52: a line needs at least two stations, and has to end at one"
+}
+
+test "a name means one thing, and has one spelling" {
+  expect complaint("line Blue", "line RED") == "32: there's already a line called RED"
+  expect complaint("Zoo", "central") == `58: "central" was written as "Central" before`
+  expect complaint("power B2", "power downtown").starts_with(`45: "downtown" was written as`)
+  expect complaint("Zoo", "University").ends_with("but a line can't loop")
+}
+
+test "a second tunnel between two stations has to be called separate" {
+  expect complaint(`"Botanic Garden"`, "Riverside").starts_with("55: the Red line also joins")
+  expect complaint("G1\n  station \"Botanic Garden\"", "G1 separate yes\nstation Riverside")
+    == "accepted"
+}
+
+test "a line that couldn't run its normal service is refused" {
+  expect complaint("trains 17", "trains 16")
+    == "5: too few trains: normal service takes 14, and the stations' spares add 3"
+  expect complaint("berths 2", "") == "5: the terminal Airport can only turn a train every 5:00"
+  expect complaint("berths 2", "from before")
+    == "5: the terminal Airport needs a crossover that can turn its trains"
+  expect complaint("berths 2", "berths 2\ncrossover turn 1 side before")
+    == "5: there's no tunnel before Airport, so leave out its crossover's side"
+}
+
+test "a damaged file is read or refused, and never panics" (position: u16, new_byte: u8?) {
+  var damaged = copy riverton_text().bytes
+  at = Int(position) % damaged.size
+  if new_byte is some(byte) { damaged[at] = byte } else { damaged.truncate(at) }
+  _ = read(damaged.utf8_lossy()) catch mistake {
+    expect mistake.row >= 1
+    return
+  }
+}
