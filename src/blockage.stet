@@ -1,0 +1,64 @@
+// Everything that might be blocked, and the track that each blockage puts out of use.
+import ./network { Line, Network }
+import ./rules
+
+pub type Place =
+  | at(stop: Int)                   // The platforms, and so the tunnels that lead to them.
+  | between(first: Int, last: Int)  // All that lies between them, but not their own platforms.
+
+// With the power off, every section that feeds a blocked tunnel is dead, on every line.
+pub type Power = on | off
+
+pub data Blockage { line: Int, place: Place, power: Power }
+
+// Every station of the line and every stretch between two of them, in order along the line.
+pub fn places(line: Line) -> List<Place> {
+  claim every stop in 0..line.stops.size { result.has(:at(stop)) }
+  claim every first in 0..line.stops.size {
+    every last in first + 1..line.stops.size { result.has(:between(first, last)) }
+  }
+
+  var found = List<Place>()
+  for first in 0..line.stops.size {
+    found.push(:at(first))
+    for last in first + 1..line.stops.size { found.push(:between(first, last)) }
+  }
+
+  found
+}
+
+// The blocked line's tunnels from the first number up to the second are blocked.
+fn Place.tunnel_range(self, line: Line) -> (Int, Int) {
+  match self {
+    :at(stop) => (max(stop - 1, 0), min(stop + 1, line.tunnels.size))
+    :between(first, last) => (first, last)
+  }
+}
+
+// The power sections that are switched off, in order along the blocked line.
+pub fn Blockage.dead_sections(self, subway: Network) -> List<Text> {
+  claim every section: Text {
+    result.has(section) == rules.is_switched_off(subway, self, section)
+  }
+
+  line = subway.lines[@line]
+  (from, to) = @place.tunnel_range(line)
+  var sections = List<Text>()
+  if @power == :off {
+    for tunnel in from..to { sections.push_unique(line.tunnels[tunnel].section) }
+  }
+
+  sections
+}
+
+// Says for each tunnel of one line whether trains may enter it.
+pub fn Blockage.open_tunnels(self, subway: Network, line: Int) -> List<Bool> {
+  claim rules.marks_usable_track(subway, self, line, result)
+
+  dead = @dead_sections(subway)
+  (from, to) = @place.tunnel_range(subway.lines[@line])
+  tunnels = subway.lines[line].tunnels
+  List.filled_by(tunnels.size, tunnel => {
+    not (line == @line and from <= tunnel < to) and not dead.has(tunnels[tunnel].section)
+  })
+}
