@@ -58,6 +58,17 @@ pub type Line {
   pub readonly last_turn: Seconds,
 }
   claim @tunnels.size >= 1 and @stops.size == @tunnels.size + 1
+  claim @trains_before(@stops.size) <= @trains
+
+// The most trains that normal service can have short of this stop, with the spares that wait there.
+// Past the last stop, that's all that the line needs.
+pub spec fn Line.trains_before(self, stop: Int) -> Int {
+  if stop <= 0 { return 0 }
+  tunnels = @tunnels[..min(stop, @tunnels.size)]
+  turns = @first_turn + if stop >= @stops.size { Int(@last_turn) } else { 0 }
+  running = (2 * tunnels.sum(tunnel => Int(tunnel.run)) + turns).ceil_div(@interval)
+  running + @stops[..min(stop, @stops.size)].sum(each_stop => Int(each_stop.spares))
+}
 
 pub type LineProblem =
   | too_short

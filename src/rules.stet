@@ -1,7 +1,8 @@
 // The terms that the claims use, taken from SPEC.md and NOTES.md. None of this runs, and it calls
 // none of the planning code, so that one slip can't change both.
 import ./blockage { Blockage }
-import ./network { Network }
+import ./network { Line, Network, Side }
+import ./trains { Service, Turn }
 
 pub spec fn is_blocked(blockage: Blockage, line: Int, tunnel: Int) -> Bool {
   if blockage.line != line { return false }
@@ -31,4 +32,46 @@ pub spec fn marks_usable_track(
       == (not is_blocked(blockage, line, tunnel)
         and not is_switched_off(subway, blockage, tunnels[tunnel].section))
   }
+}
+
+// Trains that come from this side may reverse here, and don't enter a closed tunnel to do it.
+pub spec fn may_reverse(line: Line, open: [Bool], turn: Turn, from: Side) -> Bool {
+  stop = line.stops.get(turn.stop) else return false
+  is_clear = match turn.crossover.side {
+    none => true
+    some(:before) => open.get(turn.stop - 1) == true
+    some(:after) => open.get(turn.stop) == true
+  }
+
+  takes_them = turn.crossover.from is none or turn.crossover.from == from
+  stop.crossovers.has(turn.crossover) and takes_them and is_clear
+}
+
+pub spec fn keeps_to_the_layout(line: Line, open: [Bool], service: Service) -> Bool {
+  0 <= service.first.stop < service.last.stop <= open.size
+    and (every tunnel in service.first.stop..service.last.stop { open[tunnel] })
+    and may_reverse(line, open, service.first, :after)
+    and may_reverse(line, open, service.last, :before)
+}
+
+// The time from the line's first stop to this one.
+pub spec fn time_to(line: Line, stop: Int) -> Int {
+  line.tunnels[..stop.clamp(0, line.tunnels.size)].sum(tunnel => Int(tunnel.run))
+}
+
+// Each train is back in time for its next trip, and has left each crossover before it's needed.
+pub spec fn can_keep_its_interval(line: Line, service: Service) -> Bool {
+  (first, last) = (service.first.crossover, service.last.crossover)
+  one_way = time_to(line, service.last.stop) - time_to(line, service.first.stop)
+  service.trains >= 1
+    and service.trains * service.interval >= 2 * one_way + first.turn + last.turn
+    and service.interval * first.berths >= first.turn
+    and service.interval * last.berths >= last.turn
+    and service.interval >= line.interval
+}
+
+pub spec fn are_sound_services(line: Line, open: [Bool], services: [Service]) -> Bool {
+  (every service in services {
+    keeps_to_the_layout(line, open, service) and can_keep_its_interval(line, service)
+  }) and services.sum(service => service.trains) <= line.trains
 }

@@ -1,0 +1,148 @@
+// Finds the pieces of a line that trains can still run on, and how often they can run.
+import ./network { Crossover, Line, Side, running_time, spare_trains }
+import ./rules
+
+// An interval that's set by a shortage of trains is rounded up to this, to be easy to keep.
+const interval_step = 30
+
+pub data Turn { stop: Int, crossover: Crossover }
+
+// Trains that go back and forth between two stops, and call at all those between.
+pub data Service { first: Turn, last: Turn, interval: Int, trains: Int }
+
+// Returns a line's services in order, given which of its tunnels are open.
+pub fn services(line: Line, open: [Bool]) -> List<Service> {
+  require open.size == line.tunnels.size
+  claim rules.are_sound_services(line, open, result)
+
+  var found = List<Service>(), start = 0
+  for end in 0..line.stops.size {
+    invariant 0 <= start <= end and (start == end or end < line.stops.size)
+    invariant every tunnel in start..end { open[tunnel] }
+    invariant every service in found {
+      rules.keeps_to_the_layout(line, open, service) and rules.can_keep_its_interval(line, service)
+    }
+
+    invariant found.sum(service => service.trains) <= line.trains_before(start)
+
+    if end < open.size and open[end] { continue }
+    if longest_service(line, open, start, end) is some(service) { found.push(service) }
+    proof trains_before_grows(line, start, end + 1)
+    start = end + 1
+  }
+
+  found
+}
+
+// The tunnels from stop `start` to stop `end` are open, and those just outside them aren't.
+fn longest_service(line: Line, open: [Bool], start: Int, end: Int) -> Service? {
+  proved require 0 <= start <= end <= open.size and open.size == line.tunnels.size
+  proved require every tunnel in start..end { open[tunnel] }
+  claim if result is some(service) {
+    rules.keeps_to_the_layout(line, open, service)
+      and rules.can_keep_its_interval(line, service)
+      and service.trains <= line.trains_before(end + 1) - line.trains_before(start)
+  }
+
+  first = try first_turn(line, open, start, end)
+  last = try last_turn(line, open, first.stop, end)
+  available = available_trains(line, first.stop, last.stop)
+  if available == 0 { return none }
+  proof trains_before_grows(line, start, first.stop)
+  proof trains_before_grows(line, last.stop + 1, end + 1)
+  schedule(line, first, last, available)
+}
+
+fn first_turn(line: Line, open: [Bool], start: Int, end: Int) -> Turn? {
+  claim if result is some(turn) {
+    start <= turn.stop < end and rules.may_reverse(line, open, turn, :after)
+  }
+
+  for stop in start..end {
+    if turn_at(line, open, stop, :after) is some(turn) { return turn }
+  }
+
+  none
+}
+
+fn last_turn(line: Line, open: [Bool], start: Int, end: Int) -> Turn? {
+  claim if result is some(turn) {
+    start < turn.stop <= end and rules.may_reverse(line, open, turn, :before)
+  }
+
+  for stop in reverse start + 1..end + 1 {
+    if turn_at(line, open, stop, :before) is some(turn) { return turn }
+  }
+
+  none
+}
+
+// How trains that come from this side can reverse at a stop, if they can get there and do it.
+fn turn_at(line: Line, open: [Bool], stop: Int, from: Side) -> Turn? {
+  claim if result is some(turn) {
+    turn.stop == stop and rules.may_reverse(line, open, turn, from)
+  }
+
+  (near, far) = if from == :before { (stop - 1, stop) } else { (stop, stop - 1) }
+  if not open[near] { return none }
+  crossover = try line.stops[stop].best_crossover(from, is_far_side_open: open.get(far) == true)
+  Turn { stop, crossover }
+}
+
+// No train can pass a blockage, so a piece of line has only its stations' spares and the trains
+// that are on it at the time. Those run one interval apart, so any part of their round trip is sure
+// to hold one for each whole interval that it lasts.
+pub fn available_trains(line: Line, first: Int, last: Int) -> Int {
+  proved require 0 <= first < last <= line.tunnels.size
+  claim 0 <= result <= line.trains_before(last + 1) - line.trains_before(first)
+
+  one_way = running_time(line.tunnels[first..last])
+  running = match (first == 0, last == line.tunnels.size) {
+    (true, true) => (2 * one_way + line.first_turn + line.last_turn).ceil_div(line.interval)
+    (true, false) => (2 * one_way + line.first_turn) / line.interval
+    (false, true) => (2 * one_way + line.last_turn) / line.interval
+    (false, false) => 2 * (one_way / line.interval)  // The two tracks are separate parts.
+  }
+
+  spec turns_before = if first == 0 { 0 } else { Int(line.first_turn) }
+  spec time_before = 2 * rules.time_to(line, first) + turns_before
+  spec turns_after = line.first_turn
+    + if last == line.tunnels.size { Int(line.last_turn) } else { 0 }
+  spec time_after = 2 * rules.time_to(line, last + 1) + turns_after
+  prove rules.time_to(line, first) + one_way <= rules.time_to(line, last + 1)
+  proof whole_intervals_add_up(time_before, time_after, running, line.interval)
+  prove running <= time_after.ceil_div(line.interval) - time_before.ceil_div(line.interval)
+  running + spare_trains(line.stops[first..last + 1])
+}
+
+// Runs as often as the crossovers and the trains allow, but no more often than normal.
+fn schedule(line: Line, first: Turn, last: Turn, available: Int) -> Service {
+  proved require available >= 1 and 0 <= first.stop < last.stop <= line.tunnels.size
+  claim result.first == first and result.last == last and result.trains <= available
+  claim rules.can_keep_its_interval(line, result)
+
+  one_way = running_time(line.tunnels[first.stop..last.stop])
+  round_trip = 2 * one_way + first.crossover.turn + last.crossover.turn
+  var interval = max(line.interval, max(first.crossover.spacing(), last.crossover.spacing()))
+  if round_trip.ceil_div(interval) > available {
+    interval = round_trip.ceil_div(available).round_up(interval_step)
+  }
+
+  Service { first, last, interval, trains: round_trip.ceil_div(interval) }
+}
+
+pub fn Service.calls_at(self, stop: Int) -> Bool { @first.stop <= stop <= @last.stop }
+
+pub fn Service.runs_through(self, tunnel: Int) -> Bool { @first.stop <= tunnel < @last.stop }
+
+proof fn trains_before_grows(line: Line, earlier: Int, later: Int) {
+  require 0 <= earlier <= later <= line.stops.size
+  claim line.trains_before(earlier) <= line.trains_before(later)
+}
+
+proof fn whole_intervals_add_up(before: Int, after: Int, count: Int, interval: Int) {
+  require interval >= 1
+  claim if before + count * interval <= after {
+    before.ceil_div(interval) + count <= after.ceil_div(interval)
+  }
+}

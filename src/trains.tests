@@ -1,0 +1,47 @@
+import ./network { clock_text }
+import ./samples { riverton }
+
+// Takes the tunnels as = for open and x for closed.
+fn planned(line_number: Int, tunnels: Str) -> List<Text> {
+  line = riverton().lines[line_number]
+  services(line, tunnels.bytes.map(byte => byte == '=')).map(service => {
+    ends = "{line.station(service.first.stop)} to {line.station(service.last.stop)}"
+    "{ends}, {service.trains} every {clock_text(service.interval)}"
+  })
+}
+
+test "an open line runs its normal service" {
+  expect planned(0, "=========") == ["Airport to Hilltop, 14 every 4:00"]
+}
+
+test "trains turn at the last crossover on each side of a blockage" {
+  expect planned(0, "====x====")
+    == ["Airport to Central, 8 every 4:00", "Riverside to Hilltop, 6 every 5:00"]
+}
+
+test "a slow crossover sets the interval" {
+  expect planned(0, "==x======")[0] == "Airport to Fairground, 5 every 4:30"
+}
+
+test "a shortage of trains sets the interval" {
+  // The round trip takes 21:00, and only three trains are sure to be on this side.
+  expect planned(1, "==xx==")[0] == "Harbor to Museum, 3 every 7:00"
+}
+
+test "a crossover in a closed tunnel can't be used" {
+  expect planned(0, "=======x=")[0].starts_with("Airport to Riverside")
+  expect planned(0, "======x==")[0].starts_with("Airport to Central")
+  expect planned(0, "x========")[0].starts_with("Fairground to Hilltop")
+  expect planned(0, "=x=======")[0].starts_with("Central to Hilltop")
+}
+
+test "a one-way crossover only ends the service on its own side" {
+  expect planned(0, "xxxxxxx==") == ["University to Hilltop, 4 every 5:00"]
+  expect planned(0, "=======xx") == ["Airport to Riverside, 8 every 5:00"]
+}
+
+test "open track has no service without two crossovers and a train" {
+  expect planned(2, "=x") == []
+  expect planned(1, "xxxx=x") == []
+  expect planned(0, "xxxxxxxxx") == []
+}
