@@ -1,6 +1,7 @@
 // The terms that the claims use, taken from SPEC.md and NOTES.md. None of this runs, and it calls
 // none of the planning code, so that one slip can't change both.
 import ./blockage { Blockage }
+import ./buses { Route }
 import ./network { Line, Network, Side }
 import ./trains { Service, Turn }
 
@@ -74,4 +75,26 @@ pub spec fn are_sound_services(line: Line, open: [Bool], services: [Service]) ->
   (every service in services {
     keeps_to_the_layout(line, open, service) and can_keep_its_interval(line, service)
   }) and services.sum(service => service.trains) <= line.trains
+}
+
+pub spec fn joins_bus_stops(line: Line, route: Route) -> Bool {
+  0 <= route.first < route.last < line.stops.size
+    and line.stops[route.first].has_bus_stop
+    and line.stops[route.last].has_bus_stop
+}
+
+pub spec fn is_crossed(services: [Service], routes: [Route], tunnel: Int) -> Bool {
+  (any service in services { service.first.stop <= tunnel < service.last.stop })
+    or (any route in routes { route.first <= tunnel < route.last })
+}
+
+// A train or a bus covers each part of the way between any two stations that buses can reach.
+pub spec fn bridges_every_gap(line: Line, services: [Service], routes: [Route]) -> Bool {
+  (every route in routes { joins_bus_stops(line, route) }) and every from in 0..line.stops.size {
+    every to in from..line.stops.size {
+      if line.stops[from].has_bus_stop and line.stops[to].has_bus_stop {
+        every tunnel in from..to { is_crossed(services, routes, tunnel) }
+      }
+    }
+  }
 }

@@ -133,7 +133,7 @@ fn schedule(line: Line, first: Turn, last: Turn, available: Int) -> Service {
 
 pub fn Service.calls_at(self, stop: Int) -> Bool { @first.stop <= stop <= @last.stop }
 
-pub fn Service.runs_through(self, tunnel: Int) -> Bool { @first.stop <= tunnel < @last.stop }
+pub fn Service.joins(self, from: Int, to: Int) -> Bool { @calls_at(from) and @calls_at(to) }
 
 proof fn trains_before_grows(line: Line, earlier: Int, later: Int) {
   require 0 <= earlier <= later <= line.stops.size
