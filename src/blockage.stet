@@ -53,7 +53,7 @@ pub fn Blockage.dead_sections(self, subway: Network) -> List<Text> {
 
 // Says for each tunnel of one line whether trains may enter it.
 pub fn Blockage.open_tunnels(self, subway: Network, line: Int) -> List<Bool> {
-  claim rules.marks_usable_track(subway, self, line, result)
+  claim result == rules.usable_track(subway, self, line)
 
   dead = @dead_sections(subway)
   (from, to) = @place.tunnel_range(subway.lines[@line])

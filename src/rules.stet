@@ -3,6 +3,7 @@
 import ./blockage { Blockage }
 import ./buses { Route }
 import ./network { Line, Network, Side }
+import ./plan { LinePlan, Plan }
 import ./trains { Service, Turn }
 
 pub spec fn is_blocked(blockage: Blockage, line: Int, tunnel: Int) -> Bool {
@@ -20,19 +21,13 @@ pub spec fn is_switched_off(subway: Network, blockage: Blockage, section: Text) 
   }
 }
 
-// `open` has a flag for each of the line's tunnels, set just if it's neither blocked nor unpowered.
-pub spec fn marks_usable_track(
-  subway: Network,
-  blockage: Blockage,
-  line: Int,
-  open: [Bool],
-) -> Bool {
-  tunnels = subway.lines.get(line)?.tunnels else return false
-  open.size == tunnels.size and every tunnel in 0..tunnels.size {
-    open[tunnel]
-      == (not is_blocked(blockage, line, tunnel)
-        and not is_switched_off(subway, blockage, tunnels[tunnel].section))
-  }
+// A flag for each of the line's tunnels, which is set just if it's neither blocked nor unpowered.
+pub spec fn usable_track(subway: Network, blockage: Blockage, line: Int) -> [Bool] {
+  tunnels = subway.lines.get(line)?.tunnels else return []
+  range_list(0, tunnels.size).map(tunnel => {
+    not is_blocked(blockage, line, tunnel)
+      and not is_switched_off(subway, blockage, tunnels[tunnel].section)
+  })
 }
 
 // Trains that come from this side may reverse here, and don't enter a closed tunnel to do it.
@@ -96,5 +91,22 @@ pub spec fn bridges_every_gap(line: Line, services: [Service], routes: [Route]) 
         every tunnel in from..to { is_crossed(services, routes, tunnel) }
       }
     }
+  }
+}
+
+pub spec fn is_sound_line_plan(
+  subway: Network,
+  blockage: Blockage,
+  number: Int,
+  plan: LinePlan,
+) -> Bool {
+  line = subway.lines.get(number) else return false
+  are_sound_services(line, usable_track(subway, blockage, number), plan.services)
+    and bridges_every_gap(line, plan.services, plan.routes)
+}
+
+pub spec fn is_sound_plan(subway: Network, blockage: Blockage, plan: Plan) -> Bool {
+  plan.lines.size == subway.lines.size and every number in 0..plan.lines.size {
+    is_sound_line_plan(subway, blockage, number, plan.lines[number])
   }
 }

@@ -1,0 +1,52 @@
+// The answer to a blockage: what runs on each line.
+import ./blockage { Blockage }
+import ./buses { Route }
+import ./network { Line, Network }
+import ./rules
+import ./trains { Service }
+
+pub data LinePlan { services: List<Service>, routes: List<Route> }
+
+// It doesn't say what's blocked, so that blockages with the same answer have equal plans.
+pub data Plan { lines: List<LinePlan> }
+
+pub fn respond(subway: Network, blockage: Blockage) -> Plan {
+  claim rules.is_sound_plan(subway, blockage, result)
+
+  var lines = List<LinePlan>()
+  for number, line in subway.lines {
+    invariant lines.size == number
+    invariant every done in 0..number {
+      rules.is_sound_line_plan(subway, blockage, done, lines[done])
+    }
+
+    services = trains.services(line, blockage.open_tunnels(subway, number))
+    lines.push(LinePlan { services, routes: buses.routes(line, services) })
+  }
+
+  Plan { lines }
+}
+
+pub type Status = train | bus | closed
+
+pub fn LinePlan.status(self, line: Line, stop: Int) -> Status {
+  if @services.any(service => service.calls_at(stop)) { return :train }
+  if @routes.any(route => route.calls_at(line, stop)) { return :bus }
+  :closed
+}
+
+// The pairs of stops that have no trains between them, in order.
+pub fn LinePlan.gaps(self, line: Line) -> List<(Int, Int)> {
+  var gaps = List<(Int, Int)>(), from = 0
+  for service in @services {
+    if service.first.stop > from { gaps.push((from, service.first.stop)) }
+    from = service.last.stop
+  }
+
+  if from < line.tunnels.size { gaps.push((from, line.tunnels.size)) }
+  gaps
+}
+
+pub fn LinePlan.is_normal(self, line: Line) -> Bool { @gaps(line).is_empty() }
+
+pub fn LinePlan.trains_needed(self) -> Int { @services.sum(service => service.trains) }
