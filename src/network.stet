@@ -111,5 +111,27 @@ pub data Buses { interval: Seconds, turn: Seconds }
 
 pub data Network { name: Text, buses: Buses, lines: List<Line> }
 
+// Each station once, in the order that the lines first name them.
+pub fn Network.stations(self) -> List<Text> {
+  claim every line in @lines {
+    every stop in line.stops { result.has(stop.station) }
+  }
+
+  claim every a in 0..result.size {
+    every b in 0..a { result[a] != result[b] }
+  }
+
+  var stations = Set<Text>()
+  for number, line in @lines {
+    invariant every done in @lines[..number] {
+      every stop in done.stops { stations.has(stop.station) }
+    }
+
+    stations.extend(line.stops.map(stop => stop.station))
+  }
+
+  stations.keys()
+}
+
 // Writes a time as the planners do, such as 4:30.
 pub fn clock_text(seconds: Int) -> Text { "{seconds / 60}:{(seconds % 60).zero_pad(2)}" }

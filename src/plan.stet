@@ -30,6 +30,8 @@ pub fn respond(subway: Network, blockage: Blockage) -> Plan {
 pub type Status = train | bus | closed
 
 pub fn LinePlan.status(self, line: Line, stop: Int) -> Status {
+  claim result == rules.stop_status(line, self, stop)
+
   if @services.any(service => service.calls_at(stop)) { return :train }
   if @routes.any(route => route.calls_at(line, stop)) { return :bus }
   :closed

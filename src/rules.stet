@@ -3,7 +3,7 @@
 import ./blockage { Blockage }
 import ./buses { Route }
 import ./network { Line, Network, Side }
-import ./plan { LinePlan, Plan }
+import ./plan { LinePlan, Plan, Status }
 import ./trains { Service, Turn }
 
 pub spec fn is_blocked(blockage: Blockage, line: Int, tunnel: Int) -> Bool {
@@ -108,5 +108,37 @@ pub spec fn is_sound_line_plan(
 pub spec fn is_sound_plan(subway: Network, blockage: Blockage, plan: Plan) -> Bool {
   plan.lines.size == subway.lines.size and every number in 0..plan.lines.size {
     is_sound_line_plan(subway, blockage, number, plan.lines[number])
+  }
+}
+
+pub spec fn stop_status(line: Line, plan: LinePlan, stop: Int) -> Status {
+  has_train = any service in plan.services { service.first.stop <= stop <= service.last.stop }
+  is_on_route = any route in plan.routes { route.first <= stop <= route.last }
+  if has_train { return :train }
+  if is_on_route and line.stops.get(stop)?.has_bus_stop == true { :bus } else { :closed }
+}
+
+pub spec fn line_offers(line: Line, plan: LinePlan, station: Text, status: Status) -> Bool {
+  any stop in 0..line.stops.size {
+    line.stops[stop].station == station and stop_status(line, plan, stop) == status
+  }
+}
+
+pub spec fn is_offered(subway: Network, plan: Plan, station: Text, status: Status) -> Bool {
+  plan.lines.size == subway.lines.size and any number in 0..subway.lines.size {
+    line_offers(subway.lines[number], plan.lines[number], station, status)
+  }
+}
+
+pub spec fn status_of(subway: Network, plan: Plan, station: Text) -> Status {
+  if is_offered(subway, plan, station, :train) { return :train }
+  if is_offered(subway, plan, station, :bus) { :bus } else { :closed }
+}
+
+pub spec fn words_for(status: Status) -> Str {
+  match status {
+    :train => "Trains are running from this station."
+    :bus => "No trains are running from this station. Replacement buses stop here."
+    :closed => "This station is closed."
   }
 }

@@ -1,0 +1,165 @@
+// Each station's status under a plan, and the message for its passengers.
+import ./buses { Route }
+import ./network { Line, Network }
+import ./plan { LinePlan, Plan, Status }
+import ./rules
+
+// The message's first sentences come from the status, so the two can't disagree.
+pub data Notice { station: Text, status: Status, advice: Text }
+
+pub fn Notice.message(self) -> Text {
+  claim result.starts_with(rules.words_for(@status))
+
+  opening(@status) + @advice
+}
+
+table opening(status: Status) -> Text {
+  :train  => "Trains are running from this station."
+  :bus    => "No trains are running from this station. Replacement buses stop here."
+  :closed => "This station is closed. No trains or replacement buses stop here."
+}
+
+// Returns a notice for each station, in the order that the network first names them.
+pub fn for_plan(subway: Network, plan: Plan) -> List<Notice> {
+  require plan.lines.size == subway.lines.size
+  claim every line in subway.lines {
+    every stop in line.stops {
+      any notice in result { notice.station == stop.station }
+    }
+  }
+
+  claim every a in 0..result.size {
+    every b in 0..a { result[a].station != result[b].station }
+  }
+
+  claim every notice in result {
+    notice.status == rules.status_of(subway, plan, notice.station)
+  }
+
+  by_train = stations_with(subway, plan, :train)
+  by_bus = stations_with(subway, plan, :bus)
+  advice = advice_by_station(subway, plan)
+  subway.stations().map(station => Notice {
+    station,
+    // Where lines meet, a station has the best that any of them offers.
+    status: if by_train.has(station) {
+      :train
+    } else if by_bus.has(station) {
+      :bus
+    } else {
+      :closed
+    },
+    advice: advice.get(station) else panic("every station has advice"),
+  })
+}
+
+// The stations that have this status on at least one of their lines.
+fn stations_with(subway: Network, plan: Plan, status: Status) -> Set<Text> {
+  require plan.lines.size == subway.lines.size
+  claim every station: Text {
+    result.has(station) == rules.is_offered(subway, plan, station, status)
+  }
+
+  var stations = Set<Text>()
+  for number, line in subway.lines {
+    invariant every station: Text {
+      stations.has(station) == any done in 0..number {
+        rules.line_offers(subway.lines[done], plan.lines[done], station, status)
+      }
+    }
+
+    stations.add_all(line_stations_with(line, plan.lines[number], status))
+  }
+
+  stations
+}
+
+fn line_stations_with(line: Line, plan: LinePlan, status: Status) -> Set<Text> {
+  claim every station: Text {
+    result.has(station) == rules.line_offers(line, plan, station, status)
+  }
+
+  var stations = Set<Text>()
+  for at, stop in line.stops {
+    invariant every station: Text {
+      stations.has(station) == any done in 0..at {
+        line.stops[done].station == station and rules.stop_status(line, plan, done) == status
+      }
+    }
+
+    if plan.status(line, at) == status { stations.add(stop.station) }
+  }
+
+  stations
+}
+
+// A station hears all about its own lines, and then only where other lines have no trains.
+fn advice_by_station(subway: Network, plan: Plan) -> Map<Text, Text> {
+  var advice = Map<Text, Text>()
+  for number, line in subway.lines {
+    line_plan = plan.lines[number]
+    news = gap_news(line, line_plan) + bus_news(line, line_plan, subway.buses.interval)
+    for at, stop in line.stops {
+      advice.get_or_insert(stop.station, "").add(platform_news(line, line_plan, at) + news)
+    }
+  }
+
+  for number, line in subway.lines {
+    if plan.lines[number].is_normal(line) { continue }
+    news = gap_news(line, plan.lines[number])
+    own_stations = Set.of(line.stops.map(stop => stop.station))
+    for station in advice.keys() {
+      if not own_stations.has(station) { advice.get_or_insert(station, "").add(news) }
+    }
+  }
+
+  advice
+}
+
+// Each sentence of advice begins with the space that parts it from the one before.
+fn platform_news(line: Line, plan: LinePlan, stop: Int) -> Text {
+  if plan.is_normal(line) { return " The {line.name} line is running normally." }
+  if plan.services.first_where(service => service.calls_at(stop)) is some(service) {
+    ends = between(line, service.first.stop, service.last.stop)
+    return " {line.name} line trains from here only run {ends}, {how_often(service.interval)}."
+  }
+
+  if plan.status(line, stop) == :bus { return " For the {line.name} line, take the bus from here." }
+  " The {line.name} line doesn't serve this station.{nearest_news(line, plan, stop)}"
+}
+
+fn nearest_news(line: Line, plan: LinePlan, stop: Int) -> Text {
+  served = List.filled_by(line.stops.size, at => at).filter(at => plan.status(line, at) != :closed)
+  nearest = [
+    served.last_where(at => at < stop) else stop,
+    served.first_where(at => at > stop) else stop,
+  ]
+  names = nearest.filter(at => at != stop).map(at => line.station(at))
+  if names.is_empty() { "" } else { " Use {names.join(" or ")} instead." }
+}
+
+fn gap_news(line: Line, plan: LinePlan) -> Text {
+  gaps = plan.gaps(line).map(((from, to)) => between(line, from, to))
+  if gaps.is_empty() { "" } else { " There are no {line.name} line trains {gaps.join(" or ")}." }
+}
+
+fn bus_news(line: Line, plan: LinePlan, interval: Int) -> Text {
+  plan.routes.map(route => route_news(line, route, interval)).join("")
+}
+
+fn route_news(line: Line, route: Route, interval: Int) -> Text {
+  news = " Buses run {between(line, route.first, route.last)}, {how_often(interval)}"
+  skipped = line.stops[route.first..route.last].filter(stop => not stop.has_bus_stop)
+  if skipped.is_empty() { return "{news}." }
+  "{news}, but don't stop at {skipped.map(stop => stop.station).join(" or ")}."
+}
+
+pub fn between(line: Line, from: Int, to: Int) -> Text {
+  "between {line.station(from)} and {line.station(to)}"
+}
+
+// This rounds up, so that passengers are never promised more than the plan gives.
+fn how_often(interval: Int) -> Text {
+  minutes = interval.ceil_div(60)
+  if minutes == 1 { "about every minute" } else { "about every {minutes} minutes" }
+}

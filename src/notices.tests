@@ -1,0 +1,44 @@
+import ./blockage { Blockage, Place, Power }
+import ./samples { riverton }
+
+fn heard_at(station: Str, place: Place, power: Power) -> Text {
+  subway = riverton()
+  all = for_plan(subway, plan.respond(subway, Blockage { line: 0, place, power }))
+  notice = all.first_where(notice => notice.station == station) else panic("it's listed")
+  "{notice.status}: {notice.message()}"
+}
+
+const red_news: Str = " There are no Red line trains between Fairground and Riverside. Buses run between Fairground and Riverside, about every 5 minutes, but don't stop at Old Town."
+
+test "a station with trains hears how far and how often they go" {
+  expect heard_at("Airport", :at(4), :on)
+    == "train: Trains are running from this station. Red line trains from here only run between "
+      + "Airport and Fairground, about every 5 minutes.{red_news}"
+}
+
+test "a station with only buses is told to take them" {
+  expect heard_at("St Anne's", :at(4), :on)
+    == "bus: No trains are running from this station. Replacement buses stop here. "
+      + "For the Red line, take the bus from here.{red_news}"
+}
+
+test "a closed station hears where to go instead" {
+  expect heard_at("Old Town", :at(4), :on)
+    == "closed: This station is closed. No trains or replacement buses stop here. "
+      + "The Red line doesn't serve this station. Use Central or Riverside instead.{red_news}"
+}
+
+test "an interchange has trains while any of its lines does" {
+  expect heard_at("Central", :at(4), :on)
+    == "train: Trains are running from this station. For the Red line, take the bus from here."
+      + "{red_news} The Blue line is running normally."
+  expect heard_at("Central", :at(4), :off).starts_with("bus: No trains")
+}
+
+test "a station on another line only hears where the trains have stopped" {
+  expect heard_at("Zoo", :at(4), :on)
+    == "train: Trains are running from this station. The Green line is running normally. "
+      + "There are no Red line trains between Fairground and Riverside."
+}
+
+expect how_often(60) == "about every minute" and how_often(61) == "about every 2 minutes"
