@@ -11,20 +11,66 @@ pub type Power = on | off
 
 pub data Blockage { line: Int, place: Place, power: Power }
 
+pub fn all(subway: Network) -> List<Blockage> {
+  claim every blockage: Blockage {
+    if rules.is_possible(subway, blockage) { result.has(blockage) }
+  }
+
+  var found = List<Blockage>()
+  for number, line in subway.lines {
+    invariant every blockage: Blockage {
+      if rules.is_possible(subway, blockage) and blockage.line < number { found.has(blockage) }
+    }
+
+    found.extend(on_line(number, line))
+  }
+
+  found
+}
+
+fn on_line(number: Int, line: Line) -> List<Blockage> {
+  claim every blockage: Blockage {
+    if blockage.line == number and rules.is_on(line, blockage.place) { result.has(blockage) }
+  }
+
+  line_places = places(line)
+  with_power = line_places.map(place => Blockage { line: number, place, power: :on })
+  without_power = line_places.map(place => Blockage { line: number, place, power: :off })
+  with_power + without_power
+}
+
 // Every station of the line and every stretch between two of them, in order along the line.
 pub fn places(line: Line) -> List<Place> {
-  claim every stop in 0..line.stops.size { result.has(:at(stop)) }
-  claim every first in 0..line.stops.size {
-    every last in first + 1..line.stops.size { result.has(:between(first, last)) }
+  claim every place: Place {
+    if rules.is_on(line, place) { result.has(place) }
   }
 
   var found = List<Place>()
   for first in 0..line.stops.size {
+    invariant every place: Place {
+      if rules.is_on(line, place) and place.first_stop() < first { found.has(place) }
+    }
+
     found.push(:at(first))
-    for last in first + 1..line.stops.size { found.push(:between(first, last)) }
+    for last in first + 1..line.stops.size {
+      invariant found.has(:at(first)) and every place: Place {
+        is_done =
+          place.first_stop() < first or (place is :between(a, b) and a == first and b < last)
+        if rules.is_on(line, place) and is_done { found.has(place) }
+      }
+
+      found.push(:between(first, last))
+    }
   }
 
   found
+}
+
+pub fn Place.first_stop(self) -> Int {
+  match self {
+    :at(stop) => stop
+    :between(first, _) => first
+  }
 }
 
 // The blocked line's tunnels from the first number up to the second are blocked.

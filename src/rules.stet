@@ -1,10 +1,21 @@
 // The terms that the claims use, taken from SPEC.md and NOTES.md. None of this runs, and it calls
 // none of the planning code, so that one slip can't change both.
-import ./blockage { Blockage }
+import ./blockage { Blockage, Place }
 import ./buses { Route }
 import ./network { Line, Network, Side }
 import ./plan { LinePlan, Plan, Status }
 import ./trains { Service, Turn }
+
+pub spec fn is_on(line: Line, place: Place) -> Bool {
+  match place {
+    :at(stop) => 0 <= stop < line.stops.size
+    :between(first, last) => 0 <= first < last < line.stops.size
+  }
+}
+
+pub spec fn is_possible(subway: Network, blockage: Blockage) -> Bool {
+  subway.lines.get(blockage.line) is some(line) and is_on(line, blockage.place)
+}
 
 pub spec fn is_blocked(blockage: Blockage, line: Int, tunnel: Int) -> Bool {
   if blockage.line != line { return false }
