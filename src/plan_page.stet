@@ -1,0 +1,149 @@
+// A plan's response page for controllers, and its file of station messages.
+import csv
+import markup
+import ./blockage { Blockage }
+import ./buses { Route }
+import ./layout { Frame, grid }
+import ./network { Buses, Line, Network, clock_text }
+import ./notices { Notice }
+import ./plan { LinePlan, Plan, Status }
+import ./trains { Service, Turn }
+
+pub fn page(
+  frame: Frame,
+  subway: Network,
+  number: Int,
+  plan: Plan,
+  answers: [Blockage],
+  stations: [Notice],
+) -> Text {
+  var sections = List<Html>(), normal_lines = List<Text>()
+  for at, line in subway.lines {
+    if plan.lines[at].is_normal(line) {
+      normal_lines.push(line.name)
+    } else {
+      sections.push(line_section(line, plan.lines[at], subway.buses))
+    }
+  }
+
+  if not normal_lines.is_empty() {
+    sections.push("<h2>Other lines</h2>\n<p>Normal service: {normal_lines.join(", ")}.</p>\n")
+  }
+
+  frame.page(layout.plan_title(number), """
+    <p><strong>{summary(subway, plan)}</strong></p>
+    <p>First check that your blockage is <a href="#blockages">one that this plan answers</a>.</p>
+    {sections}<h2>Stations</h2>
+    <p>The same messages, with a row for each station: <a href="./{layout.messages_file(number)}">{layout.messages_file(number)}</a></p>
+    {station_table(stations)}<h2 id="blockages">Blockages that this plan answers</h2>
+    {grid(["Line", "Blocked", "Power"], answers.map(blockage => blockage_row(subway, blockage)))}
+    """)
+}
+
+pub fn summary(subway: Network, plan: Plan) -> Text {
+  var sentences = List<Text>()
+  for at, line in subway.lines {
+    gaps = plan.lines[at].gaps(line).map(((from, to)) => notices.between(line, from, to))
+    if not gaps.is_empty() {
+      sentences.push("{line.name} line: no trains {gaps.join(" or ")}.")
+    }
+  }
+
+  sentences.join(" ")
+}
+
+fn line_section(line: Line, plan: LinePlan, buses: Buses) -> Html {
+  train_table = grid(
+    ["Trains run", "Every (min:sec)", "Trains", "Reverse at"],
+    plan.services.map(service => service_row(line, service)),
+  )
+  train_part: Html = if plan.services.is_empty() {
+    "<p>No trains can run.</p>\n"
+  } else {
+    "{train_table}<p>This takes {plan.trains_needed()} of the line's {line.trains} trains. Hold the others.</p>\n"
+  }
+
+  bus_part: Html = if plan.routes.is_empty() {
+    "<p>No buses can run, as there's no bus stop on one side of the gap.</p>\n"
+  } else {
+    grid(
+      ["Buses run", "Every (min:sec)", "Buses", "Calling at"],
+      plan.routes.map(route => route_row(line, route, buses)),
+    )
+  }
+
+  "<h2>{line.name} line</h2>\n{train_part}{bus_part}"
+}
+
+fn service_row(line: Line, service: Service) -> Html {
+  (first, last) = (service.first, service.last)
+  spares = line.stops[first.stop..last.stop + 1].filter(stop => stop.spares > 0)
+  var count = "{service.trains}"
+  if not spares.is_empty() {
+    count.add(" (spares: {spares.map(stop => "{stop.spares} at {stop.station}").join(", ")})")
+  }
+
+  """
+    <tr><td>{notices.between(line, first.stop, last.stop)}</td><td>{clock_text(service.interval)}</td><td>{count}</td><td>{turn_text(line, first)}<br>{turn_text(line, last)}</td></tr>
+
+    """
+}
+
+fn turn_text(line: Line, turn: Turn) -> Text {
+  crossover = match turn.crossover.side {
+    none => "in the station"
+    some(:before) => "on the {line.station(turn.stop - 1)} side"
+    some(:after) => "on the {line.station(turn.stop + 1)} side"
+  }
+
+  "{line.station(turn.stop)}: crossover {crossover}, {clock_text(turn.crossover.turn)} to turn"
+}
+
+fn route_row(line: Line, route: Route, buses: Buses) -> Html {
+  calls = line.stops[route.first..route.last + 1].filter(stop => stop.has_bus_stop)
+  """
+    <tr><td>{notices.between(line, route.first, route.last)} ({clock_text(route.driving_time(line))} each way)</td><td>{clock_text(buses.interval)}</td><td>{route.buses_needed(line, buses)}</td><td>{calls.map(stop => stop.station).join(", ")}</td></tr>
+
+    """
+}
+
+table status_text(status: Status) -> Str {
+  :train  => "served by train"
+  :bus    => "served by bus"
+  :closed => "closed"
+}
+
+// Stations with the same message share a row, and those that are worst off come first.
+fn station_table(stations: [Notice]) -> Html {
+  var rows = List<Html>()
+  for status in [Status.closed, Status.bus, Status.train] {
+    var by_message = Map<Text, List<Html>>()
+    for notice in stations {
+      if notice.status != status { continue }
+      by_message.get_or_insert(notice.message(), []).push("<div>{notice.station}</div>")
+    }
+
+    label: Html = "<span class='{status.name}'>{status_text(status)}</span>"
+    for message, names in by_message {
+      rows.push("<tr><td>{names}</td><td>{label}</td><td>{message}</td></tr>\n")
+    }
+  }
+
+  grid(["Station", "Status", "Message"], rows)
+}
+
+fn blockage_row(subway: Network, blockage: Blockage) -> Html {
+  line = subway.lines[blockage.line]
+  place = layout.place_text(line, blockage.place)
+  "<tr><td>{line.name}</td><td>{place}</td><td>{layout.power_text(subway, blockage)}</td></tr>\n"
+}
+
+pub fn messages(stations: [Notice]) -> Text {
+  var writer = csv.Writer.for_people(',')
+  writer.write_row(["station", "status", "message"])
+  for notice in stations {
+    writer.write_row([notice.station, notice.status.name, notice.message()])
+  }
+
+  writer.take_text()
+}

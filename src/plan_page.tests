@@ -1,0 +1,69 @@
+import ./blockage { Place }
+import ./network_file
+import ./samples { random_network, riverton, riverton_text }
+
+fn page_for(subway: Network, place: Place) -> Text {
+  blockage = Blockage { line: 0, place, power: :off }
+  answer = plan.respond(subway, blockage)
+  frame = Frame { network_name: subway.name, edition: "test" }
+  page(frame, subway, 6, answer, [blockage], notices.for_plan(subway, answer))
+}
+
+test "a page gives the trains, the buses and the blockages" {
+  text = page_for(riverton(), :at(5))
+  expect text.contains("<h1>Plan 7</h1>")
+  expect text.contains(
+    "Red line: no trains between Central and Riverside. Blue line: no trains between Museum and City Hall."
+  )
+  expect text.contains(
+    "<td>between Airport and Central</td><td>4:00</td><td>8 (spares: 2 at Airport)</td>"
+  )
+  expect text.contains("Riverside: crossover on the University side, 5:00 to turn")
+  expect text.contains("Central: crossover in the station, 4:00 to turn")
+  expect text.contains("This takes 14 of the line's 17 trains.")
+  expect text.contains("(12:00 each way)</td><td>5:00</td><td>6</td><td>Central, Riverside</td>")
+  expect text.contains("Normal service: Green.")
+  expect text.contains("<td>Red</td><td>at Old Town</td><td>off in Downtown</td>")
+}
+
+test "a page says when nothing can run" {
+  subway = network_file.read("""
+    network Tiny
+    buses every 5 turn 1
+    line A every 5 trains 2
+    station X
+    crossover turn 2
+    tunnel run 2 bus 5 power P
+    station Y bus-stop no
+    crossover turn 2
+    """)
+
+  text = page_for(subway, :at(0))
+  expect text.contains("No trains can run.") and text.contains("No buses can run")
+  expect text.contains("<div>X</div><div>Y</div></td><td><span class='closed'>")
+}
+
+test "a name can't add markup to a page" {
+  text = page_for(network_file.read(riverton_text().replace("Central", "<b>&")), :at(5))
+  expect text.contains("&lt;b&gt;&amp;") and not text.contains("<b>")
+}
+
+test "the page and the file list each station once, with its status and message" (
+  seed: u32,
+  stop: u8,
+) {
+  subway = random_network(seed)
+  place: Place = :at(Int(stop) % subway.lines[0].stops.size)
+  stations =
+    notices.for_plan(subway, plan.respond(subway, Blockage { line: 0, place, power: :off }))
+  expect csv.rows(messages(stations), ',')[1..] == stations.map(notice => cells(notice))
+
+  rows = page_for(subway, place).lines()
+  for notice in stations {
+    [row] = rows.filter(row => row.contains("<div>{notice.station}</div>")) else panic("not once")
+    message: Html = "{notice.message()}"
+    expect row.ends_with(">{status_text(notice.status)}</span></td><td>{message.text()}</td></tr>")
+  }
+}
+
+fn cells(notice: Notice) -> List<Text> { [notice.station, notice.status.name, notice.message()] }
