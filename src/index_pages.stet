@@ -1,0 +1,86 @@
+// The pages that lead a controller from a blockage to its plan.
+import markup
+import ./blockage { Blockage, Place }
+import ./layout { Frame, grid }
+import ./network { Network }
+import ./plan_page
+import ./playbook { Playbook }
+
+pub fn front_page(frame: Frame, book: Playbook) -> Text {
+  var lines = List<Html>(), plans = List<Html>()
+  for number, line in book.subway.lines {
+    link: Html = "<a href='./{layout.line_file(number)}'>{line.name} line</a>"
+    lines.push("<li>{link}, from {line.station(0)} to {line.station(line.tunnels.size)}</li>\n")
+  }
+
+  for number, plan in book.plans {
+    summary = plan_page.summary(book.subway, plan)
+    plans.push("<tr><td>{layout.plan_link(number)}</td><td>{summary}</td></tr>\n")
+  }
+
+  frame.page(
+    "Which line is blocked?",
+    """
+      <ul>
+      {lines}</ul>
+      <h2>Power sections</h2>
+      {section_table(book.subway)}<h2>All plans</h2>
+      {grid(["Plan", "Answer"], plans)}
+      """,
+  )
+}
+
+// Lets a planner see that the sections came out as meant, above all those that lines share.
+fn section_table(subway: Network) -> Html {
+  var feeds = Map<Text, List<Html>>()
+  for line in subway.lines {
+    var first = 0
+    for at, tunnel in line.tunnels {
+      if line.tunnels.get(at + 1)?.section == tunnel.section { continue }
+      stretch = layout.place_text(line, :between(first, at + 1))
+      feeds.get_or_insert(tunnel.section, []).push("<div>{line.name} line {stretch}</div>")
+      first = at + 1
+    }
+  }
+
+  grid(["Section", "Feeds"], feeds.map((section, stretches) => section_row(section, stretches)))
+}
+
+fn section_row(section: Str, stretches: [Html]) -> Html {
+  "<tr><td>{section}</td><td>{stretches}</td></tr>\n"
+}
+
+pub fn line_page(frame: Frame, book: Playbook, number: Int) -> Text {
+  line = book.subway.lines[number]
+  own_entries = book.entries.filter(entry => entry.blockage.line == number)
+  plan_of = Map.of(own_entries, entry => (entry.blockage, entry.plan))
+
+  var jumps = List<Html>(), tables = List<Html>()
+  for places in blockage.places(line).chunks_by(place => place.first_stop()) {
+    stop = places[0].first_stop()
+    rows = places.map(place => place_row(book.subway, plan_of, number, place))
+    jumps.push("<li><a href='#stop-{stop + 1}'>{line.station(stop)}</a></li>\n")
+    tables.push("<h2 id='stop-{stop + 1}'>At or from {line.station(stop)}</h2>\n")
+    tables.push(grid(["Blocked", "Power stays on", "Power is switched off"], rows))
+  }
+
+  frame.page(
+    "{line.name} line",
+    """
+      <p>A blockage <em>between</em> two stations leaves their own platforms clear. If a platform is blocked too, take the stretch to the next station beyond it, if there is one.</p>
+      <p>Choose the station at the blockage's {line.station(0)} end:</p>
+      <ol>
+      {jumps}</ol>
+      {tables}
+      """,
+  )
+}
+
+fn place_row(subway: Network, plan_of: Map<Blockage, Int>, line: Int, place: Place) -> Html {
+  with_power = Blockage { line, place, power: :on }
+  without_power = Blockage { line, place, power: :off }
+  on = layout.plan_link(plan_of.get(with_power) else panic("every blockage has a plan"))
+  off = layout.plan_link(plan_of.get(without_power) else panic("every blockage has a plan"))
+  name = layout.place_text(subway.lines[line], place)
+  "<tr><td>{name}</td><td>{on}</td><td>{off} ({layout.power_text(subway, without_power)})</td></tr>\n"
+}

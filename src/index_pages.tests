@@ -1,0 +1,32 @@
+import ./samples { random_network, riverton }
+
+fn frame() -> Frame { Frame { network_name: "Metro", edition: "test" } }
+
+test "the front page leads to each line and plan, and shows what each section feeds" {
+  book = Playbook(riverton())
+  text = front_page(frame(), book)
+  expect text.contains("line-2.html'>Blue line</a>, from Harbor to Lakeside")
+  expect text.count("plan-") == book.plans.size
+  expect text.contains(
+    "<td>Downtown</td><td><div>Red line between Central and Riverside</div>"
+      + "<div>Blue line between Museum and City Hall</div></td>"
+  )
+}
+
+test "a line's page leads from each blockage to its plan" (seed: u32) {
+  book = Playbook(random_network(seed))
+  for number, line in book.subway.lines {
+    rows = line_page(frame(), book, number)
+      .lines()
+      .filter(row => row.starts_with("<tr>"))
+      .map(row => Text(row))
+    entries = book.entries.filter(entry => entry.blockage.line == number)
+    expect 2 * rows.size == entries.size
+    for entry in entries {
+      start = "<tr><td>{layout.place_text(line, entry.blockage.place)}</td>"
+      row = rows.first_where(row => row.starts_with(start)) else panic("it has no row")
+      cell = row.split_text("<td>").list()[if entry.blockage.power == :on { 2 } else { 3 }]
+      expect cell.contains("/plan-{entry.plan + 1}.html'>Plan {entry.plan + 1}<")
+    }
+  }
+}
