@@ -14,6 +14,19 @@ pub fn plan_file(plan: Int) -> Text { "plan-{plan + 1}.html" }
 pub fn messages_file(plan: Int) -> Text { "messages-{plan + 1}.csv" }
 pub fn plan_title(plan: Int) -> Text { "Plan {plan + 1}" }
 
+// Whether a playbook of any size might have a file of this name.
+pub fn is_page_name(name: Str) -> Bool {
+  if name == index_file { return true }
+  digits = (name.cut('-').1 else "").cut('.').0
+  if digits.to_int() is not some(number) or number < 1 { return false }
+  [line_file(number - 1), plan_file(number - 1), messages_file(number - 1)].any(
+    file => file == name
+  )
+}
+
+expect is_page_name(each("index.html", "line-1.html", "plan-120.html", "messages-7.csv"))
+expect not is_page_name(each("", "plan-0.html", "plan-01.html", "plan-1.html.bak", "plan-1.csv"))
+
 // Plans are renumbered when the network changes, so `edition` lets people tell an old printout.
 pub data Frame { network_name: Text, edition: Text }
 

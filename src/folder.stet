@@ -1,0 +1,65 @@
+// Saves a playbook as a folder of pages.
+import file_trees
+import io
+import system
+import ./index_pages
+import ./layout { Frame }
+import ./notices
+import ./plan_page
+import ./playbook { Playbook }
+
+// Marks a folder as this program's, since another site might have an index.html too.
+const marker_file: Str = ".subway-playbook"
+
+// The folder holds this, which saving would remove.
+pub data ForeignFile { name: Text }
+
+// Replaces the whole folder at once, so that an index never leads to another edition's pages.
+pub fn save(out: Path, book: Playbook, edition: Str) {
+  claim before file_trees.save_tree_with(target, _, _) { check_replaceable(target) returned _ }
+
+  check_replaceable(out)
+  options = system.TreeOptions {
+    max_total_bytes: Size.largest(),
+    max_entries: Size.largest(),
+    mode: 0o666,
+    replace_target: true,
+  }
+
+  file_trees.save_tree_with(out, options, tree => {
+    each_file(book, edition, (name, text) => tree.add_file(name, fill: add => add(text)))
+  })
+}
+
+fn each_file<E>(book: Playbook, edition: Str, add: fn(Str, Str) fails E) {
+  frame = Frame { network_name: book.subway.name, edition }
+  add(
+    marker_file,
+    "Edition {edition}. This folder is replaced each time the playbook is written.\n",
+  )
+  add(layout.index_file, index_pages.front_page(frame, book))
+  for line in 0..book.subway.lines.size {
+    add(layout.line_file(line), index_pages.line_page(frame, book, line))
+  }
+
+  for number, answers in book.blockages_by_plan() {
+    plan = book.plans[number]
+    stations = notices.for_plan(book.subway, plan)
+    add(
+      layout.plan_file(number),
+      plan_page.page(frame, book.subway, number, plan, answers, stations),
+    )
+    add(layout.messages_file(number), plan_page.messages(stations))
+  }
+}
+
+fn check_replaceable(out: Path) {
+  entries = io.list(out) catch io.Error { reason: :missing, .. } { return }
+  is_marked = entries.any(entry => entry.name == marker_file)
+  for entry in entries {
+    is_ours = entry.name == marker_file or layout.is_page_name(entry.name)
+    if not (is_marked and is_ours and entry.stat.kind == :file) {
+      fail ForeignFile { name: entry.name }
+    }
+  }
+}

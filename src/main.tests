@@ -1,0 +1,87 @@
+// These tests run the real main on a simulated machine.
+import server/scenarios {
+  CommandResult, check_all_or_nothing, check_concurrent, read_file, run_command, write_file,
+}
+import ./samples { riverton_text }
+
+const tiny: Str = """
+  network Tiny
+  buses every 5 turn 1
+  line A every 5 trains 2
+  station X
+  crossover turn 2
+  tunnel run 2 bus 5 power P
+  station Y
+  crossover turn 2
+  """
+
+fn with_tool(scene: fn()) {
+  scenarios.run(main, autostart: false, () => {
+    write_file("riverton", riverton_text())
+    write_file("tiny", tiny)
+    write_file("other", tiny.replace("station Y", "station Z"))
+    scene()
+  })
+}
+
+fn refusal(exit_code: u8, message: Str) -> CommandResult {
+  CommandResult { exit_code, stderr: "subway-playbook: {message}\n" }
+}
+
+test "it writes an index, and a page and messages for each plan" with scenarios {
+  with_tool(() => {
+    expect run_command("riverton out")
+      == CommandResult { stdout: "Wrote 36 plans for 178 blockages to out (edition e0f941a4).\n" }
+    for name in ["index.html", "line-3.html", "plan-36.html"] {
+      expect read_file("out/{name}") is some(page) and page.contains("Edition e0f941a4")
+    }
+
+    expect read_file("out/messages-1.csv") is some(rows) and rows.lines().size == 19
+  })
+}
+
+test "a new playbook leaves no page of the old one" with scenarios {
+  with_tool(() => {
+    expect run_command("riverton out").exit_code == 0
+    expect run_command("tiny out").stdout.starts_with("Wrote 1 plan for 6 blockages")
+    expect read_file("out/plan-1.html") is not none and read_file("out/plan-2.html") is none
+  })
+}
+
+test "a folder with anybody else's file in it is left alone" with scenarios {
+  with_tool(() => {
+    write_file("site/index.html", "mine")
+    expect run_command("tiny site")
+      == refusal(3, "site wasn't replaced, as index.html in it isn't part of a playbook")
+    expect read_file("site/index.html") == "mine"
+
+    expect run_command("tiny out").exit_code == 0
+    write_file("out/network.txt", tiny)
+    expect run_command("out/network.txt out")
+      == refusal(3, "out wasn't replaced, as network.txt in it isn't part of a playbook")
+    expect read_file("out/network.txt") == tiny
+  })
+}
+
+test "a bad network is reported by its row, and leaves the old playbook" with scenarios {
+  with_tool(() => {
+    expect run_command("tiny out").exit_code == 0
+    before = read_file("out/index.html")
+    write_file("bad", tiny.replace("bus 5", ""))
+    expect run_command("bad out") == refusal(1, "bad:6: tunnel needs the option bus")
+    expect run_command("missing out") == refusal(2, "missing: no such file or folder")
+    expect run_command("tiny").exit_code == 2
+    expect read_file("out/index.html") == before
+  })
+}
+
+test "whatever fails, the folder holds the old playbook or the new one" with scenarios {
+  with_tool(() => {
+    expect run_command("other out").exit_code == 0
+    check_all_or_nothing("tiny out")
+  })
+}
+
+test "two runs at once leave one whole playbook" with scenarios {
+  with_tool(() => check_concurrent("tiny out", "other out", busy: ["it's busy"]))
+}
