@@ -148,7 +148,8 @@ fn bus_news(line: Line, plan: LinePlan, interval: Int) -> Text {
 }
 
 fn route_news(line: Line, route: Route, interval: Int) -> Text {
-  news = " Buses run {between(line, route.first, route.last)}, {how_often(interval)}"
+  news =
+    " {line.name} line buses run {between(line, route.first, route.last)}, {how_often(interval)}"
   skipped = line.stops[route.first..route.last].filter(stop => not stop.has_bus_stop)
   if skipped.is_empty() { return "{news}." }
   "{news}, but don't stop at {skipped.map(stop => stop.station).join(" or ")}."

@@ -8,7 +8,7 @@ fn heard_at(station: Str, place: Place, power: Power) -> Text {
   "{notice.status}: {notice.message()}"
 }
 
-const red_news: Str = " There are no Red line trains between Fairground and Riverside. Buses run between Fairground and Riverside, about every 5 minutes, but don't stop at Old Town."
+const red_news: Str = " There are no Red line trains between Fairground and Riverside. Red line buses run between Fairground and Riverside, about every 5 minutes, but don't stop at Old Town."
 
 test "a station with trains hears how far and how often they go" {
   expect heard_at("Airport", :at(4), :on)
