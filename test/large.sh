@@ -1,0 +1,32 @@
+#!/bin/sh
+# Writes the playbook of a subway as large as the largest real ones, and checks that it's whole.
+set -e
+
+# Each line has a crossover at every fifth station, and meets the next line at every tenth.
+awk -v lines=16 -v stops=36 'BEGIN {
+  print "network Large"
+  print "buses every 4 turn 3"
+  for (line = 0; line < lines; line++) {
+    print "line L" line " every 3 trains " 2 * stops
+    for (stop = 0; stop < stops; stop++) {
+      if (stop > 0) print "tunnel run 2 bus 5 power P" line "-" int((stop - 1) / 3)
+      hub = (stop % 10 == 2) ? line : (stop % 10 == 7) ? line + 1 : -1
+      print "station " (hub >= 0 ? "Hub" hub "-" int(stop / 10) : "S" line "-" stop)
+      if (stop % 5 == 0 || stop == stops - 1) print "crossover turn 4 berths 2"
+    }
+  }
+}' > large.txt
+
+"$PROGRAM" large.txt out > said
+grep -q "for 21,312 blockages" said
+
+# The line pages lead to every plan, and no link leads nowhere.
+cd out
+ls plan-*.html | sort > ../plans
+cat line-*.html | grep -o "plan-[0-9]*\.html" | sort -u | diff - ../plans
+cat ./*.html | grep -o "href=.\./[^'\"]*" | cut -c9- | sort -u > ../linked
+ls | sort | diff - ../linked
+
+# Every file of messages has a heading and a row for each station.
+stations=$(grep '^station' ../large.txt | sort -u | wc -l)
+wc -l messages-*.csv | awk -v rows=$((stations + 1)) '$2 != "total" && $1 != rows { exit 1 }'
