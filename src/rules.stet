@@ -77,10 +77,19 @@ pub spec fn can_keep_its_interval(line: Line, service: Service) -> Bool {
     and service.interval >= line.interval
 }
 
+// No two services share a station, so each has its crossovers to itself.
+pub spec fn are_apart(services: [Service]) -> Bool {
+  every later in 0..services.size {
+    every earlier in 0..later { services[earlier].last.stop < services[later].first.stop }
+  }
+}
+
 pub spec fn are_sound_services(line: Line, open: [Bool], services: [Service]) -> Bool {
   (every service in services {
     keeps_to_the_layout(line, open, service) and can_keep_its_interval(line, service)
-  }) and services.sum(service => service.trains) <= line.trains
+  })
+    and are_apart(services)
+    and services.sum(service => service.trains) <= line.trains
 }
 
 pub spec fn joins_bus_stops(line: Line, route: Route) -> Bool {

@@ -23,6 +23,7 @@ pub fn services(line: Line, open: [Bool]) -> List<Service> {
       rules.keeps_to_the_layout(line, open, service) and rules.can_keep_its_interval(line, service)
     }
 
+    invariant rules.are_apart(found) and every service in found { service.last.stop < start }
     invariant found.sum(service => service.trains) <= line.trains_before(start)
 
     if end < open.size and open[end] { continue }
@@ -39,7 +40,9 @@ fn longest_service(line: Line, open: [Bool], start: Int, end: Int) -> Service? {
   proved require 0 <= start <= end <= open.size and open.size == line.tunnels.size
   proved require every tunnel in start..end { open[tunnel] }
   claim if result is some(service) {
-    rules.keeps_to_the_layout(line, open, service)
+    start <= service.first.stop
+      and service.last.stop <= end
+      and rules.keeps_to_the_layout(line, open, service)
       and rules.can_keep_its_interval(line, service)
       and service.trains <= line.trains_before(end + 1) - line.trains_before(start)
   }
