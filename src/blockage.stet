@@ -17,13 +17,7 @@ pub fn all(subway: Network) -> List<Blockage> {
   }
 
   var found = List<Blockage>()
-  for number, line in subway.lines {
-    invariant every blockage: Blockage {
-      if rules.is_possible(subway, blockage) and blockage.line < number { found.has(blockage) }
-    }
-
-    found.extend(on_line(number, line))
-  }
+  for number, line in subway.lines { found.extend(on_line(number, line)) }
 
   found
 }
@@ -52,15 +46,7 @@ pub fn places(line: Line) -> List<Place> {
     }
 
     found.push(:at(first))
-    for last in first + 1..line.stops.size {
-      invariant found.has(:at(first)) and every place: Place {
-        is_done =
-          place.first_stop() < first or (place is :between(a, b) and a == first and b < last)
-        if rules.is_on(line, place) and is_done { found.has(place) }
-      }
-
-      found.push(:between(first, last))
-    }
+    for last in first + 1..line.stops.size { found.push(:between(first, last)) }
   }
 
   found

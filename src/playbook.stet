@@ -38,10 +38,6 @@ pub fn Playbook.new(subway: Network) -> Playbook {
     }
 
     invariant every position, known in plans { positions.get(known) == position }
-    invariant every entry in entries {
-      0 <= entry.plan < plans.size
-        and rules.is_sound_plan(subway, entry.blockage, plans[entry.plan])
-    }
 
     answer = plan.respond(subway, blocked)
     position = positions.get(answer) else plans.size

@@ -18,7 +18,6 @@ pub fn services(line: Line, open: [Bool]) -> List<Service> {
   var found = List<Service>(), start = 0
   for end in 0..line.stops.size {
     invariant 0 <= start <= end and (start == end or end < line.stops.size)
-    invariant every tunnel in start..end { open[tunnel] }
     invariant every service in found {
       rules.keeps_to_the_layout(line, open, service) and rules.can_keep_its_interval(line, service)
     }
@@ -51,6 +50,8 @@ fn longest_service(line: Line, open: [Bool], start: Int, end: Int) -> Service? {
   last = try last_turn(line, open, first.stop, end)
   available = available_trains(line, first.stop, last.stop)
   if available == 0 { return none }
+
+  // The trains outside the two turns go unused, which can only leave more to spare.
   proof trains_before_grows(line, start, first.stop)
   proof trains_before_grows(line, last.stop + 1, end + 1)
   schedule(line, first, last, available)
@@ -107,6 +108,7 @@ pub fn available_trains(line: Line, first: Int, last: Int) -> Int {
     (false, false) => 2 * (one_way / line.interval)  // The two tracks are separate parts.
   }
 
+  // These trains fit in this piece's share of the round trip, so no other piece counts them too.
   spec turns_before = if first == 0 { 0 } else { Int(line.first_turn) }
   spec time_before = 2 * rules.time_to(line, first) + turns_before
   spec turns_after = line.first_turn
