@@ -28,6 +28,11 @@ test "a shortage of trains sets the interval" {
   expect planned(1, "==xx==")[0] == "Harbor to Museum, 3 every 7:00"
 }
 
+test "a piece that's cut off at both ends counts each track's trains apart" {
+  // Each track takes 7:00, and so is only sure to have one of the trains that are 4:00 apart.
+  expect planned(0, "x=======x") == ["Fairground to Riverside, 2 every 12:00"]
+}
+
 test "a crossover in a closed tunnel can't be used" {
   expect planned(0, "=======x=")[0].starts_with("Airport to Riverside")
   expect planned(0, "======x==")[0].starts_with("Airport to Central")
