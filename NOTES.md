@@ -21,3 +21,25 @@
 5. Every blockage is in the index, and the page that it leads to is the answer to that blockage.
 6. Nobody is stranded needlessly: track that can have trains has them, and buses bridge the rest.
 7. Writing a playbook never leaves half of one, and never removes anybody else's files.
+
+## Other rules that a user would notice
+- A plan answers one blockage, on one line's track. At an interchange, other lines keep running
+  unless they lose power.
+- A blocked station closes that line's tunnels on both sides of it, and with the power off, both
+  their sections.
+- A station at the edge of a dead section still has power from the other side, so trains can turn
+  in it.
+- Lines don't lend each other trains, and trains or spares beyond a piece's end crossovers aren't
+  used.
+- Of a station's usable crossovers, the plan takes the one that turns trains most often, and then
+  the quickest.
+- A line that couldn't run its normal service, for want of trains or of turning at a terminal, is
+  refused.
+- Two station or section names that differ only in case or in outer spaces are refused.
+- Only the first mistake in a network file is reported.
+- A time is from one second to a day, and a count is at most a million.
+- Messages round intervals up to whole minutes.
+- In a messages file, a cell that a spreadsheet would run as a formula gets an apostrophe in front.
+- Plans are renumbered when the network changes. Each page shows an edition, taken from the network
+  file's bytes, so that old printouts can be told from new ones.
+- The folder's parent has to exist, and the folder can't be a link or be named as `.`.
