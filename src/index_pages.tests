@@ -23,8 +23,8 @@ test "a line's page leads from each blockage to its plan" (seed: u32) {
     entries = book.entries.filter(entry => entry.blockage.line == number)
     expect 2 * rows.size == entries.size
     for entry in entries {
-      start = "<tr><td>{layout.place_text(line, entry.blockage.place)}</td>"
-      row = rows.first_where(row => row.starts_with(start)) else panic("it has no row")
+      start: Html = "<tr><td>{layout.place_text(line, entry.blockage.place)}</td>"
+      row = rows.first_where(row => row.starts_with(start.text())) else panic("it has no row")
       cell = row.split_text("<td>").list()[if entry.blockage.power == :on { 2 } else { 3 }]
       expect cell.contains("/plan-{entry.plan + 1}.html'>Plan {entry.plan + 1}<")
     }

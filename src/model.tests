@@ -4,9 +4,7 @@ import ./blockage { Blockage }
 import ./network { Crossover, Line, Network, Side }
 import ./plan { LinePlan }
 import ./playbook { Playbook }
-import ./samples { random_network }
-
-fn numbers(from: Int, to: Int) -> List<Int> { List.filled_by(to - from, at => from + at) }
+import ./samples { numbers, random_network }
 
 fn is_usable(subway: Network, blockage: Blockage, line: Int, tunnel: Int) -> Bool {
   tunnels = subway.lines[blockage.line].tunnels
@@ -134,4 +132,54 @@ test "every blockage's plan is the model's" (seed: u32) {
   for each_plan in book.plans {
     for number, line in subway.lines { check_buses(line, each_plan.lines[number]) }
   }
+}
+
+// A kind of plan that the made-up networks never have is one that the model never checks.
+test "the made-up networks have the plans that are easiest to get wrong" {
+  var seen = Set<Text>()
+  for seed in 0..30 {
+    book = Playbook(random_network(u32(seed)))
+    for each_plan in book.plans {
+      for number, line in book.subway.lines { seen.extend(oddities(line, each_plan.lines[number])) }
+    }
+  }
+
+  expect seen.keys().sorted() == [
+    "a bus that skips a station",
+    "a gap with no buses",
+    "a piece that's cut off at both ends",
+    "a terminal's crossover in the tunnel",
+    "a turn beyond the platform",
+    "a turn short of the platform",
+    "three services",
+    "two bus routes",
+  ]
+}
+
+fn oddities(line: Line, plan: LinePlan) -> List<Text> {
+  var found = List<Text>()
+  if plan.services.size >= 3 { found.push("three services") }
+  if plan.routes.size >= 2 { found.push("two bus routes") }
+  if plan.routes.is_empty() and plan.services.size >= 2 { found.push("a gap with no buses") }
+  if plan.routes.any(
+    route => line.stops[route.first..route.last].any(stop => not stop.has_bus_stop)
+  ) {
+    found.push("a bus that skips a station")
+  }
+
+  for service in plan.services {
+    (first, last) = (service.first, service.last)
+    if first.stop > 0 and last.stop < line.tunnels.size {
+      found.push("a piece that's cut off at both ends")
+    }
+
+    if first.stop == 0 and first.crossover.side == :after {
+      found.push("a terminal's crossover in the tunnel")
+    }
+
+    if first.crossover.side == :before { found.push("a turn beyond the platform") }
+    if last.crossover.side == :before { found.push("a turn short of the platform") }
+  }
+
+  found
 }

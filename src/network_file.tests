@@ -1,4 +1,4 @@
-import ./samples { riverton, riverton_text }
+import ./samples { file_text, random_network, riverton, riverton_text }
 
 // Returns what the reader says of the example once some of its text has been replaced.
 fn complaint(before: Str, after: Str) -> Text {
@@ -21,6 +21,11 @@ test "the example is read as it's written" {
   expect red.stops[7].crossovers == [Crossover { turn: 240, from: :after }]
   expect red.stops[5] == Stop { station: "Old Town", has_bus_stop: false }
   expect red.tunnels[4] == Tunnel { run: 90, bus: 360, section: "Downtown" }
+}
+
+test "a made-up network reads back as it's written" (seed: u32) {
+  subway = random_network(seed)
+  expect read(file_text(subway)) == subway
 }
 
 test "a file from Windows reads the same" {

@@ -60,7 +60,8 @@ test "the page and the file list each station once, with its status and message"
 
   rows = page_for(subway, place).lines()
   for notice in stations {
-    [row] = rows.filter(row => row.contains("<div>{notice.station}</div>")) else panic("not once")
+    name: Html = "<div>{notice.station}</div>"
+    [row] = rows.filter(row => row.contains(name.text())) else panic("not once")
     message: Html = "{notice.message()}"
     expect row.ends_with(">{status_text(notice.status)}</span></td><td>{message.text()}</td></tr>")
   }
