@@ -1,10 +1,12 @@
 // Checks whole playbooks of made-up networks against a slow model, which is written from README.md
 // and calls none of the planning code.
 import ./blockage { Blockage }
+import ./buses { Route }
 import ./network { Crossover, Line, Network, Side }
-import ./plan { LinePlan }
+import ./plan { LinePlan, Plan }
 import ./playbook { Playbook }
 import ./samples { numbers, random_network }
+import ./trains { Service, Turn }
 
 fn is_usable(subway: Network, blockage: Blockage, line: Int, tunnel: Int) -> Bool {
   tunnels = subway.lines[blockage.line].tunnels
@@ -67,27 +69,65 @@ fn pieces(line: Line, usable: [Bool]) -> List<(Int, Int)> {
   possible.filter(((first, last)) => possible.count(((a, b)) => a <= first and last <= b) == 1)
 }
 
-fn check_trains(line: Line, usable: [Bool], plan: LinePlan) {
-  expect plan.services.map(service => (service.first.stop, service.last.stop))
-    == pieces(line, usable)
+fn shortest_spacing(crossover: Crossover) -> Int {
+  var spacing = 1
+  while spacing * crossover.berths < crossover.turn { spacing += 1 }
+  spacing
+}
+
+fn best_turn(line: Line, usable: [Bool], stop: Int, from: Side) -> Turn {
+  choices = crossovers_for(line, usable, stop, from)
+  by_merit = choices.sorted_by(crossover => (shortest_spacing(crossover), crossover.turn))
+  Turn { stop, crossover: by_merit[0] }
+}
+
+fn service_on(line: Line, usable: [Bool], from: Int, to: Int) -> Service {
+  (first, last) = (best_turn(line, usable, from, :after), best_turn(line, usable, to, :before))
+  one_way = numbers(from, to).sum(at => Int(line.tunnels[at].run))
+  round_trip = one_way + last.crossover.turn + one_way + first.crossover.turn
+  available = trains_for(line, from, to)
+
+  var interval = Int(line.interval), trains = 0
+  for turn in [first, last] { interval = max(interval, shortest_spacing(turn.crossover)) }
+  while available * interval < round_trip { interval += 30 - interval % 30 }
+  while trains * interval < round_trip { trains += 1 }
+
+  Service { first, last, interval, trains }
+}
+
+// A tunnel has buses if there's a bus stop on each side of it, and no train joins the nearest two.
+fn has_buses(line: Line, services: [Service], tunnel: Int) -> Bool {
+  bus_stops = numbers(0, line.stops.size).filter(at => line.stops[at].has_bus_stop)
+  from = bus_stops.last_where(at => at <= tunnel) else return false
+  to = bus_stops.first_where(at => at > tunnel) else return false
+  services.all(service => from < service.first.stop or service.last.stop < to)
+}
+
+// Each longest run of tunnels that pass the test, as the stops at its two ends.
+pub fn stretches(line: Line, passes: fn(Int) -> Bool) -> List<(Int, Int)> {
+  flags = numbers(0, line.tunnels.size).map(tunnel => passes(tunnel))
+  stops = numbers(0, line.stops.size)
+  starts = stops.filter(at => flags.get(at - 1) != true and flags.get(at) == true)
+  ends = stops.filter(at => flags.get(at - 1) == true and flags.get(at) != true)
+  numbers(0, starts.size).map(at => (starts[at], ends[at]))
+}
+
+pub fn answer(subway: Network, blockage: Blockage) -> Plan {
+  var lines = List<LinePlan>()
+  for number, line in subway.lines {
+    usable = numbers(0, line.tunnels.size).map(at => is_usable(subway, blockage, number, at))
+    services = pieces(line, usable).map(((from, to)) => service_on(line, usable, from, to))
+    bridged = stretches(line, tunnel => has_buses(line, services, tunnel))
+    lines.push(LinePlan { services, routes: bridged.map(((first, last)) => Route { first, last }) })
+  }
+
+  Plan { lines }
+}
+
+fn check_fleet(line: Line, plan: LinePlan) {
   expect plan.services.sum(service => service.trains) <= line.trains
   for service in plan.services {
-    (first, last) = (service.first, service.last)
-    one_way = numbers(first.stop, last.stop).sum(at => Int(line.tunnels[at].run))
-    round_trip = one_way + last.crossover.turn + one_way + first.crossover.turn
-    available = trains_for(line, first.stop, last.stop)
-
-    var interval = Int(line.interval)
-    for (turn, from) in [(first, Side.after), (last, Side.before)] {
-      choices = crossovers_for(line, usable, turn.stop, from)
-      expect choices.has(turn.crossover)
-      while choices.all(crossover => interval * crossover.berths < crossover.turn) { interval += 1 }
-    }
-
-    while available * interval < round_trip { interval += 30 - interval % 30 }
-
-    expect service.interval == interval and service.trains <= available
-    expect (service.trains - 1) * interval < round_trip <= service.trains * interval
+    expect service.trains <= trains_for(line, service.first.stop, service.last.stop)
   }
 }
 
@@ -122,15 +162,14 @@ test "every blockage's plan is the model's" (seed: u32) {
   subway = random_network(seed)
   book = Playbook(subway)
   for entry in book.entries {
-    for number, line in subway.lines {
-      usable =
-        numbers(0, line.tunnels.size).map(at => is_usable(subway, entry.blockage, number, at))
-      check_trains(line, usable, book.plans[entry.plan].lines[number])
-    }
+    expect book.plans[entry.plan] == answer(subway, entry.blockage)
   }
 
   for each_plan in book.plans {
-    for number, line in subway.lines { check_buses(line, each_plan.lines[number]) }
+    for number, line in subway.lines {
+      check_fleet(line, each_plan.lines[number])
+      check_buses(line, each_plan.lines[number])
+    }
   }
 }
 
