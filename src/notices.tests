@@ -1,5 +1,7 @@
 import ./blockage { Blockage, Place, Power }
-import ./samples { riverton }
+import ./model_messages
+import ./playbook { Playbook }
+import ./samples { random_network, riverton }
 
 fn heard_at(station: Str, place: Place, power: Power) -> Text {
   subway = riverton()
@@ -39,6 +41,19 @@ test "a station on another line only hears where the trains have stopped" {
   expect heard_at("Zoo", :at(4), :on)
     == "train: Trains are running from this station. The Green line is running normally. "
       + "There are no Red line trains between Fairground and Riverside."
+}
+
+test "every station's whole message is the model's, in every plan" (seed: u32) {
+  set_time_limit(120s)
+  subway = random_network(seed)
+  for each_plan in Playbook(subway).plans {
+    all = for_plan(subway, each_plan)
+    expect all.map(notice => notice.station) == model_messages.stations(subway)
+    for notice in all {
+      expect notice.status == model_messages.status(subway, each_plan, notice.station)
+      expect notice.message() == model_messages.message(subway, each_plan, notice.station)
+    }
+  }
 }
 
 expect how_often(60) == "about every minute" and how_often(61) == "about every 2 minutes"
