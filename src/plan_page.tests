@@ -1,5 +1,7 @@
 import ./blockage { Place }
+import ./model_pages
 import ./network_file
+import ./playbook { Playbook }
 import ./samples { random_network, riverton, riverton_text }
 
 fn page_for(subway: Network, place: Place) -> Text {
@@ -24,6 +26,20 @@ test "a page gives the trains, the buses and the blockages" {
   expect text.contains("(12:00 each way)</td><td>5:00</td><td>6</td><td>Central, Riverside</td>")
   expect text.contains("Normal service: Green.")
   expect text.contains("<td>Red</td><td>at Old Town</td><td>off in Downtown</td>")
+}
+
+test "every plan's page gives the model's trains, buses and stations" (seed: u32) {
+  set_time_limit(120s)
+  subway = random_network(seed)
+  frame = Frame { network_name: "Metro", edition: "test" }
+  for each_plan in Playbook(subway).plans {
+    text = page(frame, subway, 0, each_plan, [], notices.for_plan(subway, each_plan))
+    rows = model_pages.rows_as_read(text)
+    stations_at = rows.find("Stations") else panic("it lists the stations")
+    expect rows[2] == model_pages.summary(subway, each_plan)
+    expect rows[4..stations_at] == model_pages.service_rows(subway, each_plan)
+    expect rows[stations_at + 2..rows.size - 3] == model_pages.station_rows(subway, each_plan)
+  }
 }
 
 test "a page says when nothing can run" {
