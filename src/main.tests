@@ -2,7 +2,8 @@
 import server/scenarios {
   CommandResult, check_all_or_nothing, check_concurrent, read_file, run_command, write_file,
 }
-import ./samples { riverton_text }
+import ./controller { look_up_every_blockage }
+import ./samples { file_text, random_network, riverton, riverton_text }
 
 const tiny: Str = """
   network Tiny
@@ -37,6 +38,24 @@ test "it writes an index, and a page and messages for each plan" with scenarios 
     }
 
     expect read_file("out/messages-1.csv") is some(rows) and rows.lines().size == 19
+  })
+}
+
+test "the example's index leads from every blockage to its answer" with scenarios {
+  with_tool(() => {
+    expect run_command("riverton out").exit_code == 0
+    look_up_every_blockage(riverton(), "out")
+  })
+}
+
+test "a made-up network's index leads from every blockage to its answer" (seed: u32)
+    with scenarios {
+  set_time_limit(120s)
+  subway = random_network(seed)
+  with_tool(() => {
+    write_file("made-up", file_text(subway))
+    expect run_command("made-up out").exit_code == 0
+    look_up_every_blockage(subway, "out")
   })
 }
 

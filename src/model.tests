@@ -8,13 +8,16 @@ import ./playbook { Playbook }
 import ./samples { numbers, random_network }
 import ./trains { Service, Turn }
 
-fn is_usable(subway: Network, blockage: Blockage, line: Int, tunnel: Int) -> Bool {
-  tunnels = subway.lines[blockage.line].tunnels
-  blocked = numbers(0, tunnels.size).filter(at => match blockage.place {
+pub fn blocked_tunnels(subway: Network, blockage: Blockage) -> List<Int> {
+  numbers(0, subway.lines[blockage.line].tunnels.size).filter(at => match blockage.place {
     :at(stop) => [at, at + 1].has(stop)
     :between(first, last) => numbers(first, last).has(at)
   })
+}
 
+fn is_usable(subway: Network, blockage: Blockage, line: Int, tunnel: Int) -> Bool {
+  tunnels = subway.lines[blockage.line].tunnels
+  blocked = blocked_tunnels(subway, blockage)
   if line == blockage.line and blocked.has(tunnel) { return false }
   section = subway.lines[line].tunnels[tunnel].section
   blockage.power == :on or blocked.all(at => tunnels[at].section != section)

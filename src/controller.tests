@@ -1,0 +1,129 @@
+// Plays a controller who looks up every blockage in a playbook that has been written to a folder.
+// It only knows the network and index.html, and finds the rest by reading rows and following links.
+import csv
+import server/scenarios { read_file }
+import ./blockage { Blockage, Place, Power }
+import ./model
+import ./model_messages { between }
+import ./model_pages { as_read, rows_as_read }
+import ./network { Line, Network }
+import ./plan { Plan }
+
+data Link { target: Text, label: Text }
+
+// `blockages` are the index's ways to this page, worded as the page should list them.
+data Visit { link: Link, plan: Plan, blockages: List<Text> = [] }
+
+pub fn look_up_every_blockage(subway: Network, folder: Str) {
+  index = opened(folder, "./index.html")
+  var visits = Map<Text, Visit>()
+  for number, line in subway.lines {
+    ends = "from {line.stops[0].station} to {line.stops[line.stops.size - 1].station}"
+    line_page = opened(folder, link_in(row_reading(index, "{line.name} line, {ends}")).target)
+    expect rows_as_read(line_page)[1] == "{line.name} line"
+    for blockage, link in links_to_plans(subway, number, line_page) {
+      plan = model.answer(subway, blockage)
+      edit visit = visits.get_or_insert(link.target, Visit { link, plan })
+      expect visit.plan == plan and visit.link == link
+      place = place_words(line, blockage.place)
+      visit.blockages.push("{line.name} | {place} | {power_words(subway, blockage)}")
+    }
+  }
+
+  // Blockages with the same answer share a page, and the index lists each page once.
+  expect Set.of(visits.map((_, visit) => visit.plan)).size == visits.size
+  expect rows_as_read(index).count(row => row.starts_with("Plan ")) == visits.size + 1
+  for _, visit in visits {
+    listed = row_reading(index, "{visit.link.label} | {model_pages.summary(subway, visit.plan)}")
+    expect link_in(listed) == visit.link
+    check_page(subway, folder, visit)
+  }
+}
+
+fn links_to_plans(subway: Network, number: Int, line_page: Str) -> Map<Blockage, Link> {
+  line = subway.lines[number]
+  var links = Map<Blockage, Link>()
+  for first, stop in line.stops {
+    anchor = link_in(row_reading(line_page, stop.station)).target.trim_prefix("#")
+    onward = line_page.cut_text("<h2 id='{anchor}'>").1 else panic("the link leads nowhere")
+    rows = onward.cut_text("</table>").0.lines().filter(row => not as_read(row).is_empty())
+    expect as_read(rows[0]) == "At or from {stop.station}"
+    expect as_read(rows[1]) == "Blocked | Power stays on | Power is switched off"
+    expect rows.size == 2 + line.stops.size - first
+
+    for last in first..line.stops.size {
+      place: Place = if last == first { :at(first) } else { :between(first, last) }
+      with_power = Blockage { line: number, place, power: :on }
+      without_power = Blockage { line: number, place, power: :off }
+      row = rows[2 + last - first]
+      cells = row.split_text("</td><td>").list()
+      (on, off) = (link_in(cells[1]), link_in(cells[2]))
+      dead = power_words(subway, without_power)
+      expect as_read(row) == "{place_words(line, place)} | {on.label} | {off.label} ({dead})"
+      links[with_power] = on
+      links[without_power] = off
+    }
+  }
+
+  links
+}
+
+fn check_page(subway: Network, folder: Str, visit: Visit) {
+  page = opened(folder, visit.link.target)
+  messages = link_in(page.cut_text("The same messages").1 else panic("it links to its messages"))
+  expect messages.target == "./{messages.label}"
+
+  var expected: List<Text> = [
+    "{subway.name} blockage playbook",
+    visit.link.label,
+    model_pages.summary(subway, visit.plan),
+    "First check that your blockage is one that this plan answers.",
+  ]
+  expected.extend(model_pages.service_rows(subway, visit.plan))
+  expected.extend(["Stations", "The same messages, with a row for each station: {messages.label}"])
+  expected.extend(model_pages.station_rows(subway, visit.plan))
+  expected.extend(["Blockages that this plan answers", "Line | Blocked | Power"])
+
+  rows = rows_as_read(page)
+  expect rows.first_items(expected.size) == expected
+  expect rows[expected.size..rows.size - 1].sorted() == visit.blockages.sorted()
+
+  records = csv.rows(opened(folder, messages.target), ',')
+  expect records[0] == ["station", "status", "message"]
+  expect records[1..] == model_pages.message_cells(subway, visit.plan)
+}
+
+fn place_words(line: Line, place: Place) -> Text {
+  match place {
+    :at(stop) => "at {line.stops[stop].station}"
+    :between(first, last) => between(line, first, last)
+  }
+}
+
+fn power_words(subway: Network, blockage: Blockage) -> Text {
+  if blockage.power == :on { return "on" }
+  var sections = List<Text>()
+  for tunnel in model.blocked_tunnels(subway, blockage) {
+    sections.push_unique(subway.lines[blockage.line].tunnels[tunnel].section)
+  }
+
+  "off in {sections.join(", ")}"
+}
+
+fn opened(folder: Str, target: Str) -> Text {
+  name = target.strip_prefix("./") else panic("a link leaves the folder")
+  read_file("{folder}/{name}") else panic("a link leads nowhere")
+}
+
+// Returns the HTML of the one row that reads as this.
+fn row_reading(page: Str, words: Str) -> Text {
+  rows = page.lines().filter(row => as_read(row) == words)
+  expect (words, rows.size) == (words, 1)
+  rows[0]
+}
+
+// Returns the first link in some HTML.
+fn link_in(markup: Str) -> Link {
+  (tag, rest) = (markup.cut_text("<a href=").1 else panic("there's no link")).cut('>')
+  Link { target: tag[1..tag.size - 1], label: as_read((rest else "").cut_text("</a>").0) }
+}
