@@ -11,6 +11,9 @@
   terminals. Lines meet at stations, and may share power sections. A file that suggests otherwise is
   refused, since a plan for it could send one line's trains into another's blockage.
 - **Are buses limited?** The spec only limits trains, so a page says how many buses to order.
+- **May others write to the folder during a run?** Here they shouldn't. It's checked for their files
+  before the pages are written and again after, but one that's added while the finished pages are
+  being synced and swapped in goes with the old playbook. That's the one known hole in rule 7.
 
 ## Rules that must always hold
 1. No train is sent onto track that's blocked or has no power, even to turn around.
@@ -43,3 +46,5 @@
 - Plans are renumbered when the network changes. Each page shows an edition, taken from the network
   file's bytes, so that old printouts can be told from new ones.
 - The folder's parent has to exist, and the folder can't be a link or be named as `.`.
+- A file is a playbook's own if its hidden `.subway-playbook` lists it, even if it has been edited
+  since. In a playbook from before there was such a list, any file that's named like a page is.

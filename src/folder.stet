@@ -8,7 +8,8 @@ import ./notices
 import ./plan_page
 import ./playbook { Playbook }
 
-// Marks a folder as this program's, since another site might have an index.html too.
+// Marks a folder as this program's, since another site might have an index.html too. After its
+// first line, it lists the files that were written with it.
 const marker_file: Str = ".subway-playbook"
 
 // The folder holds this, which saving would remove.
@@ -17,6 +18,7 @@ pub data ForeignFile { name: Text }
 // Replaces the whole folder at once, so that an index never leads to another edition's pages.
 pub fn save(out: Path, book: Playbook, edition: Str) {
   claim before file_trees.save_tree_with(target, _, _) { check_replaceable(target) returned _ }
+  claim if succeeds { check_all_listed(out) returned _ }
 
   check_replaceable(out)
   options = system.TreeOptions {
@@ -27,16 +29,22 @@ pub fn save(out: Path, book: Playbook, edition: Str) {
   }
 
   file_trees.save_tree_with(out, options, tree => {
-    each_file(book, edition, (name, text) => tree.add_file(name, fill: add => add(text)))
+    var marker = "Edition {edition}. This folder is replaced each time the playbook is written.\n"
+    each_file(book, edition, (name, text) => {
+      tree.add_file(name, fill: add => add(text))
+      marker.add("{name}\n")
+    })
+
+    tree.add_file(marker_file, fill: add => add(marker))
+
+    // Writing can take seconds, so look again. No other run can replace the folder while we do.
+    check_replaceable(out)
+    check_all_listed(out)
   })
 }
 
 fn each_file<E>(book: Playbook, edition: Str, add: fn(Str, Str) fails E) {
   frame = Frame { network_name: book.subway.name, edition }
-  add(
-    marker_file,
-    "Edition {edition}. This folder is replaced each time the playbook is written.\n",
-  )
   add(layout.index_file, index_pages.front_page(frame, book))
   for line in 0..book.subway.lines.size {
     add(layout.line_file(line), index_pages.line_page(frame, book, line))
@@ -61,5 +69,15 @@ fn check_replaceable(out: Path) {
     if not (is_marked and is_ours and entry.stat.kind == :file) {
       fail ForeignFile { name: entry.name }
     }
+  }
+}
+
+// A name can't tell a plan that somebody wrote by hand from one of ours, but the marker's list can.
+fn check_all_listed(out: Path) {
+  marker = io.read_text("{out}/{marker_file}") catch io.Error { reason: :missing, .. } { return }
+  listed = Set.of(marker.lines())
+  if listed.size <= 1 { return }  // Earlier versions wrote no list.
+  for name in io.list_names(out) {
+    if name != marker_file and not listed.has(name) { fail ForeignFile { name } }
   }
 }

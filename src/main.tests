@@ -1,4 +1,5 @@
 // These tests run the real main on a simulated machine.
+import sim
 import server/scenarios {
   CommandResult, check_all_or_nothing, check_concurrent, read_file, run_command, write_file,
 }
@@ -79,6 +80,63 @@ test "a folder with anybody else's file in it is left alone" with scenarios {
     expect run_command("out/network.txt out")
       == refusal(3, "out wasn't replaced, as network.txt in it isn't part of a playbook")
     expect read_file("out/network.txt") == tiny
+  })
+}
+
+test "a page that somebody added is left alone, even with a name like a plan's" with scenarios {
+  with_tool(() => {
+    name = each("plan-2.html", "messages-2.csv", "line-2.html")
+    expect run_command("tiny out").exit_code == 0
+    write_file("out/{name}", "mine")
+    expect run_command("other out")
+      == refusal(3, "out wasn't replaced, as {name} in it isn't part of a playbook")
+    expect read_file("out/{name}") == "mine"
+  })
+}
+
+test "a folder in a playbook is left alone, even with a page's name" with scenarios {
+  with_tool(() => {
+    expect run_command("tiny out").exit_code == 0
+    scenarios.remove_file("out/plan-1.html")
+    write_file("out/plan-1.html/notes.txt", "mine")
+    expect run_command("other out")
+      == refusal(3, "out wasn't replaced, as plan-1.html in it isn't part of a playbook")
+    expect read_file("out/plan-1.html/notes.txt") == "mine"
+  })
+}
+
+test "a playbook whose marker has no list of files is still replaced" with scenarios {
+  with_tool(() => {
+    expect run_command("riverton out").exit_code == 0
+    marker = read_file("out/.subway-playbook") else panic("a playbook has a marker")
+    write_file("out/.subway-playbook", "{marker.lines()[0]}\n")
+    expect run_command("tiny out").exit_code == 0 and read_file("out/plan-2.html") is none
+  })
+}
+
+test "a file that's added while the pages are being written is left alone" with scenarios {
+  with_tool(() => {
+    if each(false, true) { expect run_command("tiny out").exit_code == 0 }
+    markers = scenarios.count_files_containing("This folder is replaced")
+    operation = each(1..=45)
+    (run, was_writing) = sim.pause_at_file_operation(
+      operation,
+      1m,
+      () => run_command("other out"),
+      _ => {
+        write_file("out/notes.txt", "mine")
+
+        // It's written last.
+        scenarios.count_files_containing("This folder is replaced") == markers
+      },
+    )
+
+    if operation == 1 { expect was_writing == true }
+    if operation == 45 { expect was_writing != true }  // So no operation was left out.
+    if was_writing == true {
+      expect run == refusal(3, "out wasn't replaced, as notes.txt in it isn't part of a playbook")
+      expect read_file("out/notes.txt") == "mine"
+    }
   })
 }
 
