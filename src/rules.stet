@@ -77,6 +77,32 @@ pub spec fn can_keep_its_interval(line: Line, service: Service) -> Bool {
     and service.interval >= line.interval
 }
 
+// The trains that a piece of line may count on: its spares, and one for each whole interval that
+// normal service spends on it at a stretch. timetable.stet proves that they're really there.
+pub spec fn sure_trains(line: Line, first: Int, last: Int) -> Int {
+  one_way = time_to(line, last) - time_to(line, first)
+  running = if first == 0 and last == line.tunnels.size {
+    (2 * one_way + line.first_turn + line.last_turn).ceil_div(line.interval)
+  } else if first == 0 {
+    (2 * one_way + line.first_turn) / line.interval
+  } else if last == line.tunnels.size {
+    (2 * one_way + line.last_turn) / line.interval
+  } else {
+    2 * (one_way / line.interval)
+  }
+
+  running + spares_at(line, first, last)
+}
+
+pub spec fn spares_at(line: Line, first: Int, last: Int) -> Int {
+  if not (0 <= first <= last < line.stops.size) { return 0 }
+  line.stops[first..last + 1].sum(stop => Int(stop.spares))
+}
+
+pub spec fn has_its_trains(line: Line, service: Service) -> Bool {
+  service.trains <= sure_trains(line, service.first.stop, service.last.stop)
+}
+
 // No two services share a station, so each has its crossovers to itself.
 pub spec fn are_apart(services: [Service]) -> Bool {
   every later in 0..services.size {
@@ -88,6 +114,7 @@ pub spec fn are_sound_services(line: Line, open: [Bool], services: [Service]) ->
   (every service in services {
     keeps_to_the_layout(line, open, service) and can_keep_its_interval(line, service)
   })
+    and (every service in services { has_its_trains(line, service) })
     and are_apart(services)
     and services.sum(service => service.trains) <= line.trains
 }

@@ -1,6 +1,7 @@
 // Finds the pieces of a line that trains can still run on, and how often they can run.
 import ./network { Crossover, Line, Side, running_time, spare_trains }
 import ./rules
+import ./timetable
 
 // An interval that's set by a shortage of trains is rounded up to this, to be easy to keep.
 const interval_step = 30
@@ -22,6 +23,7 @@ pub fn services(line: Line, open: [Bool]) -> List<Service> {
       rules.keeps_to_the_layout(line, open, service) and rules.can_keep_its_interval(line, service)
     }
 
+    invariant every service in found { rules.has_its_trains(line, service) }
     invariant rules.are_apart(found) and every service in found { service.last.stop < start }
     invariant found.sum(service => service.trains) <= line.trains_before(start)
 
@@ -43,6 +45,7 @@ fn longest_service(line: Line, open: [Bool], start: Int, end: Int) -> Service? {
       and service.last.stop <= end
       and rules.keeps_to_the_layout(line, open, service)
       and rules.can_keep_its_interval(line, service)
+      and rules.has_its_trains(line, service)
       and service.trains <= line.trains_before(end + 1) - line.trains_before(start)
   }
 
@@ -98,6 +101,11 @@ fn turn_at(line: Line, open: [Bool], stop: Int, from: Side) -> Turn? {
 // to hold one for each whole interval that it lasts.
 pub fn available_trains(line: Line, first: Int, last: Int) -> Int {
   proved require 0 <= first < last <= line.tunnels.size
+  claim result == rules.sure_trains(line, first, last)
+  claim timetable.always_holds(line, first, last, result) by {
+    timetable.sure_trains_are_there(line, first, last)
+  }
+
   claim 0 <= result <= line.trains_before(last + 1) - line.trains_before(first)
 
   one_way = running_time(line.tunnels[first..last])
