@@ -2,7 +2,7 @@
 // none of the planning code, so that one slip can't change both.
 import ./blockage { Blockage, Place }
 import ./buses { Route }
-import ./network { Line, Network, Side }
+import ./network { Crossover, Line, Network, Side }
 import ./plan { LinePlan, Plan, Status }
 import ./trains { Service, Turn }
 
@@ -41,17 +41,20 @@ pub spec fn usable_track(subway: Network, blockage: Blockage, line: Int) -> [Boo
   })
 }
 
-// Trains that come from this side may reverse here, and don't enter a closed tunnel to do it.
-pub spec fn may_reverse(line: Line, open: [Bool], turn: Turn, from: Side) -> Bool {
-  stop = line.stops.get(turn.stop) else return false
-  is_clear = match turn.crossover.side {
+// It takes trains that come from this side, and they don't enter a closed tunnel to use it.
+pub spec fn may_use(crossover: Crossover, open: [Bool], stop: Int, from: Side) -> Bool {
+  is_clear = match crossover.side {
     none => true
-    some(:before) => open.get(turn.stop - 1) == true
-    some(:after) => open.get(turn.stop) == true
+    some(:before) => open.get(stop - 1) == true
+    some(:after) => open.get(stop) == true
   }
 
-  takes_them = turn.crossover.from is none or turn.crossover.from == from
-  stop.crossovers.has(turn.crossover) and takes_them and is_clear
+  (crossover.from is none or crossover.from == from) and is_clear
+}
+
+pub spec fn may_reverse(line: Line, open: [Bool], turn: Turn, from: Side) -> Bool {
+  stop = line.stops.get(turn.stop) else return false
+  stop.crossovers.has(turn.crossover) and may_use(turn.crossover, open, turn.stop, from)
 }
 
 pub spec fn keeps_to_the_layout(line: Line, open: [Bool], service: Service) -> Bool {
@@ -119,6 +122,32 @@ pub spec fn are_sound_services(line: Line, open: [Bool], services: [Service]) ->
     and services.sum(service => service.trains) <= line.trains
 }
 
+pub spec fn can_reverse_at(line: Line, open: [Bool], stop: Int, from: Side) -> Bool {
+  crossovers = line.stops.get(stop)?.crossovers else return false
+  any crossover in crossovers { may_use(crossover, open, stop, from) }
+}
+
+// The track between these stops is open, and it has a crossover at each end and a train to run.
+pub spec fn could_have_trains(line: Line, open: [Bool], first: Int, last: Int) -> Bool {
+  0 <= first < last <= open.size
+    and (every tunnel in first..last { open[tunnel] })
+    and can_reverse_at(line, open, first, :after)
+    and can_reverse_at(line, open, last, :before)
+    and sure_trains(line, first, last) >= 1
+}
+
+pub spec fn runs_through(services: [Service], first: Int, last: Int) -> Bool {
+  any service in services { service.first.stop <= first and last <= service.last.stop }
+}
+
+pub spec fn runs_wherever_it_can(line: Line, open: [Bool], services: [Service]) -> Bool {
+  every first in 0..line.stops.size {
+    every last in 0..line.stops.size {
+      if could_have_trains(line, open, first, last) { runs_through(services, first, last) }
+    }
+  }
+}
+
 pub spec fn joins_bus_stops(line: Line, route: Route) -> Bool {
   0 <= route.first < route.last < line.stops.size
     and line.stops[route.first].has_bus_stop
@@ -148,7 +177,9 @@ pub spec fn is_sound_line_plan(
   plan: LinePlan,
 ) -> Bool {
   line = subway.lines.get(number) else return false
-  are_sound_services(line, usable_track(subway, blockage, number), plan.services)
+  open = usable_track(subway, blockage, number)
+  are_sound_services(line, open, plan.services)
+    and runs_wherever_it_can(line, open, plan.services)
     and bridges_every_gap(line, plan.services, plan.routes)
 }
 

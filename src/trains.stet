@@ -15,6 +15,7 @@ pub data Service { first: Turn, last: Turn, interval: Int, trains: Int }
 pub fn services(line: Line, open: [Bool]) -> List<Service> {
   require open.size == line.tunnels.size
   claim rules.are_sound_services(line, open, result)
+  claim rules.runs_wherever_it_can(line, open, result)
 
   var found = List<Service>(), start = 0
   for end in 0..line.stops.size {
@@ -26,6 +27,14 @@ pub fn services(line: Line, open: [Bool]) -> List<Service> {
     invariant every service in found { rules.has_its_trains(line, service) }
     invariant rules.are_apart(found) and every service in found { service.last.stop < start }
     invariant found.sum(service => service.trains) <= line.trains_before(start)
+    invariant start == 0 or start == line.stops.size or not open[start - 1]
+    invariant every first in 0..start {
+      every last in 0..line.stops.size {
+        if rules.could_have_trains(line, open, first, last) {
+          rules.runs_through(found, first, last)
+        }
+      }
+    }
 
     if end < open.size and open[end] { continue }
     if longest_service(line, open, start, end) is some(service) { found.push(service) }
@@ -49,9 +58,23 @@ fn longest_service(line: Line, open: [Bool], start: Int, end: Int) -> Service? {
       and service.trains <= line.trains_before(end + 1) - line.trains_before(start)
   }
 
+  claim every from in start..end {
+    every to in from + 1..end + 1 {
+      if rules.could_have_trains(line, open, from, to) {
+        result is some(service) and service.first.stop <= from and to <= service.last.stop
+      }
+    }
+  }
+
   first = try first_turn(line, open, start, end)
   last = try last_turn(line, open, first.stop, end)
   available = available_trains(line, first.stop, last.stop)
+  prove every from in first.stop..last.stop {
+    every to in from + 1..last.stop + 1 { rules.sure_trains(line, from, to) <= available }
+  } by {
+    longer_pieces_have_more(line, first.stop, from, to, last.stop)
+  }
+
   if available == 0 { return none }
 
   // The trains outside the two turns go unused, which can only leave more to spare.
@@ -63,6 +86,12 @@ fn longest_service(line: Line, open: [Bool], start: Int, end: Int) -> Service? {
 fn first_turn(line: Line, open: [Bool], start: Int, end: Int) -> Turn? {
   claim if result is some(turn) {
     start <= turn.stop < end and rules.may_reverse(line, open, turn, :after)
+  }
+
+  claim every stop in start..end {
+    if open.get(stop) == true and rules.can_reverse_at(line, open, stop, :after) {
+      result is some(turn) and turn.stop <= stop
+    }
   }
 
   for stop in start..end {
@@ -77,6 +106,12 @@ fn last_turn(line: Line, open: [Bool], start: Int, end: Int) -> Turn? {
     start < turn.stop <= end and rules.may_reverse(line, open, turn, :before)
   }
 
+  claim every stop in start + 1..end + 1 {
+    if open.get(stop - 1) == true and rules.can_reverse_at(line, open, stop, :before) {
+      result is some(turn) and stop <= turn.stop
+    }
+  }
+
   for stop in reverse start + 1..end + 1 {
     if turn_at(line, open, stop, :before) is some(turn) { return turn }
   }
@@ -88,6 +123,10 @@ fn last_turn(line: Line, open: [Bool], start: Int, end: Int) -> Turn? {
 fn turn_at(line: Line, open: [Bool], stop: Int, from: Side) -> Turn? {
   claim if result is some(turn) {
     turn.stop == stop and rules.may_reverse(line, open, turn, from)
+  }
+
+  claim if open.get(if from == :before { stop - 1 } else { stop }) == true {
+    (result is not none) == rules.can_reverse_at(line, open, stop, from)
   }
 
   (near, far) = if from == :before { (stop - 1, stop) } else { (stop, stop - 1) }
@@ -158,4 +197,15 @@ proof fn whole_intervals_add_up(before: Int, after: Int, count: Int, interval: I
   claim if before + count * interval <= after {
     before.ceil_div(interval) + count <= after.ceil_div(interval)
   }
+}
+
+proof fn longer_pieces_have_more(line: Line, first: Int, from: Int, to: Int, last: Int) {
+  require 0 <= first <= from < to <= last <= line.tunnels.size
+  claim rules.sure_trains(line, from, to) <= rules.sure_trains(line, first, last)
+
+  prove rules.time_to(line, first)
+    <= rules.time_to(line, from)
+    <= rules.time_to(line, to)
+    <= rules.time_to(line, last)
+  prove rules.spares_at(line, from, to) <= rules.spares_at(line, first, last)
 }
