@@ -59,6 +59,15 @@ pub type Line {
 }
   claim @tunnels.size >= 1 and @stops.size == @tunnels.size + 1
   claim @trains_before(@stops.size) <= @trains
+  claim @stops[0].turns_service(:after, @first_turn, @interval)
+  claim @stops[@tunnels.size].turns_service(:before, @last_turn, @interval)
+
+// This terminal turns a train in this time, and can do so once in every interval.
+spec fn Stop.turns_service(self, from: Side, turn: Int, interval: Int) -> Bool {
+  @best_crossover(from, is_far_side_open: false) is some(crossover)
+    and crossover.turn == turn
+    and crossover.turn <= interval * crossover.berths
+}
 
 // The most trains that normal service can have short of this stop, with the spares that wait there.
 // Past the last stop, that's all that the line needs.

@@ -69,12 +69,16 @@ pub spec fn time_to(line: Line, stop: Int) -> Int {
   line.tunnels[..stop.clamp(0, line.tunnels.size)].sum(tunnel => Int(tunnel.run))
 }
 
+pub spec fn round_trip(line: Line, service: Service) -> Int {
+  one_way = time_to(line, service.last.stop) - time_to(line, service.first.stop)
+  2 * one_way + service.first.crossover.turn + service.last.crossover.turn
+}
+
 // Each train is back in time for its next trip, and has left each crossover before it's needed.
 pub spec fn can_keep_its_interval(line: Line, service: Service) -> Bool {
   (first, last) = (service.first.crossover, service.last.crossover)
-  one_way = time_to(line, service.last.stop) - time_to(line, service.first.stop)
   service.trains >= 1
-    and service.trains * service.interval >= 2 * one_way + first.turn + last.turn
+    and service.trains * service.interval >= round_trip(line, service)
     and service.interval * first.berths >= first.turn
     and service.interval * last.berths >= last.turn
     and service.interval >= line.interval
@@ -148,6 +152,39 @@ pub spec fn runs_wherever_it_can(line: Line, open: [Bool], services: [Service]) 
   }
 }
 
+// No crossover that trains could use here can turn them as often as this.
+pub spec fn is_too_often(line: Line, open: [Bool], stop: Int, from: Side, interval: Int) -> Bool {
+  crossovers = line.stops.get(stop)?.crossovers else return false
+  every crossover in crossovers {
+    if may_use(crossover, open, stop, from) { interval * crossover.berths < crossover.turn }
+  }
+}
+
+// It runs at the normal interval, or one end couldn't turn it a second more often, or it hasn't the
+// trains to run 30 seconds more often.
+pub spec fn runs_as_often_as_it_can(line: Line, open: [Bool], service: Service) -> Bool {
+  (first, last) = (service.first.stop, service.last.stop)
+  service.interval == line.interval
+    or is_too_often(line, open, first, :after, service.interval - 1)
+    or is_too_often(line, open, last, :before, service.interval - 1)
+    or sure_trains(line, first, last) * (service.interval - 30) < round_trip(line, service)
+}
+
+// A line that has lost no track runs from end to end, at its normal interval.
+pub spec fn is_left_alone(line: Line, open: [Bool], services: [Service]) -> Bool {
+  open.has(false) or any service in services {
+    service.first.stop == 0
+      and service.last.stop == line.tunnels.size
+      and service.interval == line.interval
+  }
+}
+
+pub spec fn are_full_services(line: Line, open: [Bool], services: [Service]) -> Bool {
+  runs_wherever_it_can(line, open, services)
+    and (every service in services { runs_as_often_as_it_can(line, open, service) })
+    and is_left_alone(line, open, services)
+}
+
 pub spec fn joins_bus_stops(line: Line, route: Route) -> Bool {
   0 <= route.first < route.last < line.stops.size
     and line.stops[route.first].has_bus_stop
@@ -179,7 +216,7 @@ pub spec fn is_sound_line_plan(
   line = subway.lines.get(number) else return false
   open = usable_track(subway, blockage, number)
   are_sound_services(line, open, plan.services)
-    and runs_wherever_it_can(line, open, plan.services)
+    and are_full_services(line, open, plan.services)
     and bridges_every_gap(line, plan.services, plan.routes)
 }
 

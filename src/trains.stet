@@ -8,6 +8,10 @@ const interval_step = 30
 
 pub data Turn { stop: Int, crossover: Crossover }
 
+spec fn Turn.is_normal(self, line: Line, time: Int) -> Bool {
+  @crossover.turn == time and @crossover.spacing() <= line.interval
+}
+
 // Trains that go back and forth between two stops, and call at all those between.
 pub data Service { first: Turn, last: Turn, interval: Int, trains: Int }
 
@@ -15,7 +19,7 @@ pub data Service { first: Turn, last: Turn, interval: Int, trains: Int }
 pub fn services(line: Line, open: [Bool]) -> List<Service> {
   require open.size == line.tunnels.size
   claim rules.are_sound_services(line, open, result)
-  claim rules.runs_wherever_it_can(line, open, result)
+  claim rules.are_full_services(line, open, result)
 
   var found = List<Service>(), start = 0
   for end in 0..line.stops.size {
@@ -25,6 +29,8 @@ pub fn services(line: Line, open: [Bool]) -> List<Service> {
     }
 
     invariant every service in found { rules.has_its_trains(line, service) }
+    invariant every service in found { rules.runs_as_often_as_it_can(line, open, service) }
+    invariant start == 0 or rules.is_left_alone(line, open, found)
     invariant rules.are_apart(found) and every service in found { service.last.stop < start }
     invariant found.sum(service => service.trains) <= line.trains_before(start)
     invariant start == 0 or start == line.stops.size or not open[start - 1]
@@ -55,6 +61,7 @@ fn longest_service(line: Line, open: [Bool], start: Int, end: Int) -> Service? {
       and rules.keeps_to_the_layout(line, open, service)
       and rules.can_keep_its_interval(line, service)
       and rules.has_its_trains(line, service)
+      and rules.runs_as_often_as_it_can(line, open, service)
       and service.trains <= line.trains_before(end + 1) - line.trains_before(start)
   }
 
@@ -64,6 +71,13 @@ fn longest_service(line: Line, open: [Bool], start: Int, end: Int) -> Service? {
         result is some(service) and service.first.stop <= from and to <= service.last.stop
       }
     }
+  }
+
+  claim if start == 0 and end == open.size {
+    result is some(service)
+      and service.first.stop == 0
+      and service.last.stop == end
+      and service.interval == line.interval
   }
 
   first = try first_turn(line, open, start, end)
@@ -85,13 +99,19 @@ fn longest_service(line: Line, open: [Bool], start: Int, end: Int) -> Service? {
 
 fn first_turn(line: Line, open: [Bool], start: Int, end: Int) -> Turn? {
   claim if result is some(turn) {
-    start <= turn.stop < end and rules.may_reverse(line, open, turn, :after)
+    start <= turn.stop < end
+      and rules.may_reverse(line, open, turn, :after)
+      and rules.is_too_often(line, open, turn.stop, :after, turn.crossover.spacing() - 1)
   }
 
   claim every stop in start..end {
     if open.get(stop) == true and rules.can_reverse_at(line, open, stop, :after) {
       result is some(turn) and turn.stop <= stop
     }
+  }
+
+  claim if start == 0 and end > 0 and open.get(0) == true {
+    result is some(turn) and turn.stop == 0 and turn.is_normal(line, line.first_turn)
   }
 
   for stop in start..end {
@@ -103,13 +123,19 @@ fn first_turn(line: Line, open: [Bool], start: Int, end: Int) -> Turn? {
 
 fn last_turn(line: Line, open: [Bool], start: Int, end: Int) -> Turn? {
   claim if result is some(turn) {
-    start < turn.stop <= end and rules.may_reverse(line, open, turn, :before)
+    start < turn.stop <= end
+      and rules.may_reverse(line, open, turn, :before)
+      and rules.is_too_often(line, open, turn.stop, :before, turn.crossover.spacing() - 1)
   }
 
   claim every stop in start + 1..end + 1 {
     if open.get(stop - 1) == true and rules.can_reverse_at(line, open, stop, :before) {
       result is some(turn) and stop <= turn.stop
     }
+  }
+
+  claim if start < end and end == open.size == line.tunnels.size and open.get(end - 1) == true {
+    result is some(turn) and turn.stop == end and turn.is_normal(line, line.last_turn)
   }
 
   for stop in reverse start + 1..end + 1 {
@@ -122,7 +148,9 @@ fn last_turn(line: Line, open: [Bool], start: Int, end: Int) -> Turn? {
 // How trains that come from this side can reverse at a stop, if they can get there and do it.
 fn turn_at(line: Line, open: [Bool], stop: Int, from: Side) -> Turn? {
   claim if result is some(turn) {
-    turn.stop == stop and rules.may_reverse(line, open, turn, from)
+    turn.stop == stop
+      and rules.may_reverse(line, open, turn, from)
+      and rules.is_too_often(line, open, stop, from, turn.crossover.spacing() - 1)
   }
 
   claim if open.get(if from == :before { stop - 1 } else { stop }) == true {
@@ -172,6 +200,10 @@ fn schedule(line: Line, first: Turn, last: Turn, available: Int) -> Service {
   proved require available >= 1 and 0 <= first.stop < last.stop <= line.tunnels.size
   claim result.first == first and result.last == last and result.trains <= available
   claim rules.can_keep_its_interval(line, result)
+  spec least = max(line.interval, max(first.crossover.spacing(), last.crossover.spacing()))
+  claim result.interval == least
+    or available * (result.interval - interval_step) < rules.round_trip(line, result)
+  claim if rules.round_trip(line, result) <= available * least { result.interval == least }
 
   one_way = running_time(line.tunnels[first.stop..last.stop])
   round_trip = 2 * one_way + first.crossover.turn + last.crossover.turn
