@@ -129,13 +129,38 @@ fn platform_news(line: Line, plan: LinePlan, stop: Int) -> Text {
 }
 
 fn nearest_news(line: Line, plan: LinePlan, stop: Int) -> Text {
-  served = List.filled_by(line.stops.size, at => at).filter(at => plan.status(line, at) != :closed)
-  nearest = [
-    served.last_where(at => at < stop) else stop,
-    served.first_where(at => at > stop) else stop,
-  ]
-  names = nearest.filter(at => at != stop).map(at => line.station(at))
+  nearest = [served_before(line, plan, stop), served_after(line, plan, stop)]
+  names = nearest.filter_map(found => found).map(at => line.station(at))
   if names.is_empty() { "" } else { " Use {names.join(" or ")} instead." }
+}
+
+// The nearest earlier stop where the line's trains or buses call.
+fn served_before(line: Line, plan: LinePlan, stop: Int) -> Int? {
+  claim if result is some(at) {
+    0 <= at < stop and rules.stop_status(line, plan, at) != :closed
+  }
+
+  claim rules.are_all_closed(line, plan, (result else -1) + 1, stop)
+
+  for at in reverse 0..stop {
+    if plan.status(line, at) != :closed { return at }
+  }
+
+  none
+}
+
+fn served_after(line: Line, plan: LinePlan, stop: Int) -> Int? {
+  claim if result is some(at) {
+    stop < at < line.stops.size and rules.stop_status(line, plan, at) != :closed
+  }
+
+  claim rules.are_all_closed(line, plan, stop + 1, result else line.stops.size)
+
+  for at in stop + 1..line.stops.size {
+    if plan.status(line, at) != :closed { return at }
+  }
+
+  none
 }
 
 fn gap_news(line: Line, plan: LinePlan) -> Text {

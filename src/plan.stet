@@ -34,8 +34,15 @@ pub fn LinePlan.status(self, line: Line, stop: Int) -> Status {
 
 // The pairs of stops that have no trains between them, in order.
 pub fn LinePlan.gaps(self, line: Line) -> List<(Int, Int)> {
+  claim if rules.lie_along(line, @services) {
+    rules.are_the_gaps(@services, result, line.tunnels.size)
+  }
+
   var gaps = List<(Int, Int)>(), from = 0
-  for service in @services {
+  for at, service in @services {
+    invariant from == if at == 0 { 0 } else { @services[at - 1].last.stop }
+    invariant if rules.lie_along(line, @services) { rules.are_the_gaps(@services, gaps, from) }
+
     if service.first.stop > from { gaps.push((from, service.first.stop)) }
     from = service.last.stop
   }
@@ -45,5 +52,17 @@ pub fn LinePlan.gaps(self, line: Line) -> List<(Int, Int)> {
 }
 
 pub fn LinePlan.is_normal(self, line: Line) -> Bool { @gaps(line).is_empty() }
+
+// Nobody is told that a line is running normally when it has lost track, or the other way around.
+pub proof fn normal_means_untouched(line: Line, open: [Bool], plan: LinePlan) {
+  require open.size == line.tunnels.size
+  require rules.are_sound_services(line, open, plan.services)
+  require rules.are_full_services(line, open, plan.services)
+  claim plan.is_normal(line) == not open.has(false)
+
+  if plan.gaps(line).first() is some(gap) {
+    prove not rules.runs_through(plan.services, gap.0, gap.0 + 1)
+  }
+}
 
 pub fn LinePlan.trains_needed(self) -> Int { @services.sum(service => service.trains) }

@@ -226,11 +226,29 @@ pub spec fn is_sound_plan(subway: Network, blockage: Blockage, plan: Plan) -> Bo
   }
 }
 
+// Every sound plan's services are like this.
+pub spec fn lie_along(line: Line, services: [Service]) -> Bool {
+  are_apart(services) and every service in services {
+    0 <= service.first.stop < service.last.stop <= line.tunnels.size
+  }
+}
+
+// Each of the first `count` tunnels is in a gap just if no train runs through it.
+pub spec fn are_the_gaps(services: [Service], gaps: [(Int, Int)], count: Int) -> Bool {
+  (every gap in gaps { 0 <= gap.0 < gap.1 <= count }) and every tunnel in 0..count {
+    (any gap in gaps { gap.0 <= tunnel < gap.1 }) != runs_through(services, tunnel, tunnel + 1)
+  }
+}
+
 pub spec fn stop_status(line: Line, plan: LinePlan, stop: Int) -> Status {
   has_train = any service in plan.services { service.first.stop <= stop <= service.last.stop }
   is_on_route = any route in plan.routes { route.first <= stop <= route.last }
   if has_train { return :train }
   if is_on_route and line.stops.get(stop)?.has_bus_stop == true { :bus } else { :closed }
+}
+
+pub spec fn are_all_closed(line: Line, plan: LinePlan, from: Int, to: Int) -> Bool {
+  every stop in from..to { stop_status(line, plan, stop) == :closed }
 }
 
 pub spec fn line_offers(line: Line, plan: LinePlan, station: Text, status: Status) -> Bool {
