@@ -44,6 +44,8 @@ pub fn save(out: Path, book: Playbook, edition: Str) {
 }
 
 fn each_file<E>(book: Playbook, edition: Str, add: fn(Str, Str) fails E) {
+  claim before plan_page.page(_, _, number, plan, _, _) { book.plans.get(number) == plan }
+
   frame = Frame { network_name: book.subway.name, edition }
   add(layout.index_file, index_pages.front_page(frame, book))
   for line in 0..book.subway.lines.size {

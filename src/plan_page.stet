@@ -7,6 +7,7 @@ import ./layout { Frame, grid }
 import ./network { Buses, Line, Network, clock_text }
 import ./notices { Notice }
 import ./plan { LinePlan, Plan, Status }
+import ./rules
 import ./trains { Service, Turn }
 
 pub fn page(
@@ -17,6 +18,11 @@ pub fn page(
   answers: [Blockage],
   stations: [Notice],
 ) -> Text {
+  proved require every blocked in answers { rules.is_sound_plan(subway, blocked, plan) }
+  proved require every notice in stations {
+    notice.status == rules.status_of(subway, plan, notice.station)
+  }
+
   var sections = List<Html>(), normal_lines = List<Text>()
   for at, line in subway.lines {
     if plan.lines[at].is_normal(line) {

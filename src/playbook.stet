@@ -54,6 +54,12 @@ pub fn Playbook.new(subway: Network) -> Playbook {
 
 // For each plan, the blockages that it answers.
 pub fn Playbook.blockages_by_plan(self) -> List<List<Blockage>> {
+  claim result.size == @plans.size
+  claim every entry in @entries { result[entry.plan].has(entry.blockage) }
+  claim every number, answers in result {
+    every blocked in answers { rules.is_sound_plan(@subway, blocked, @plans[number]) }
+  }
+
   var by_plan = List.filled(@plans.size, List<Blockage>())
   for entry in @entries { by_plan[entry.plan].push(entry.blockage) }
   by_plan
