@@ -42,6 +42,7 @@ pub fn look_up_every_blockage(subway: Network, folder: Str) {
 
 fn links_to_plans(subway: Network, number: Int, line_page: Str) -> Map<Blockage, Link> {
   line = subway.lines[number]
+  _ = row_reading(line_page, "Choose the station at the blockage's {line.stops[0].station} end:")
   var links = Map<Blockage, Link>()
   for first, stop in line.stops {
     anchor = link_in(row_reading(line_page, stop.station)).target.trim_prefix("#")

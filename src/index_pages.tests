@@ -1,3 +1,6 @@
+import ./model
+import ./model_messages { between }
+import ./model_pages { as_read }
 import ./samples { random_network, riverton }
 
 fn frame() -> Frame { Frame { network_name: "Metro", edition: "test" } }
@@ -11,6 +14,22 @@ test "the front page leads to each line and plan, and shows what each section fe
     "<td>Downtown</td><td><div>Red line between Central and Riverside</div>"
       + "<div>Blue line between Museum and City Hall</div></td>"
   )
+}
+
+test "each power section is listed once, with just the track that it feeds" (seed: u32) {
+  subway = random_network(seed)
+  var expected: List<Text> = ["Section | Feeds"]
+  for section in subway.lines.flat_map(line => line.tunnels.map(tunnel => tunnel.section)) {
+    feeds = subway.lines.flat_map(line => {
+      fed = model.stretches(line, tunnel => line.tunnels[tunnel].section == section)
+      fed.map(((from, to)) => "{line.name} line {between(line, from, to)}")
+    })
+
+    expected.push_unique("{section} | {feeds.join("; ")}")
+  }
+
+  rows = section_table(subway).text().lines().map(row => as_read(row))
+  expect rows.filter(row => not row.is_empty()) == expected
 }
 
 test "a line's page leads from each blockage to its plan" (seed: u32) {

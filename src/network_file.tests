@@ -54,6 +54,8 @@ test "a second tunnel between two stations has to be called separate" {
   expect complaint(`"Botanic Garden"`, "Riverside").starts_with("55: the Red line also joins")
   expect complaint("G1\n  station \"Botanic Garden\"", "G1 separate yes\nstation Riverside")
     == "accepted"
+  expect complaint("G1\n  station \"Botanic Garden\"", "G1 separate no\nstation Riverside")
+    .starts_with("55: the Red line also joins")
 }
 
 test "a line that couldn't run its normal service is refused" {
@@ -64,6 +66,10 @@ test "a line that couldn't run its normal service is refused" {
     == "5: the terminal Airport needs a crossover that can turn its trains"
   expect complaint("berths 2", "berths 2\ncrossover turn 1 side before")
     == "5: there's no tunnel before Airport, so leave out its crossover's side"
+  expect complaint("Zoo", "Zoo\ncrossover turn 1 side after")
+    == "52: there's no tunnel after Zoo, so leave out its crossover's side"
+  expect complaint("berths 2", "berths 2 side before")
+    == "5: the terminal Airport needs a crossover that can turn its trains"
 }
 
 test "a damaged file is read or refused, and never panics" (position: u16, new_byte: u8?) {

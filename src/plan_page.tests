@@ -64,6 +64,11 @@ test "a name can't add markup to a page" {
   expect text.contains("&lt;b&gt;&amp;") and not text.contains("<b>")
 }
 
+test "a name can't put a formula in the file of messages" {
+  notice = Notice { station: "=1+1", status: :closed, advice: "" }
+  expect csv.rows(messages([notice]), ',')[1][0] == "'=1+1"
+}
+
 test "the page and the file list each station once, with its status and message" (
   seed: u32,
   stop: u8,
