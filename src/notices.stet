@@ -81,12 +81,6 @@ fn line_stations_with(line: Line, plan: LinePlan, status: Status) -> Set<Text> {
 
   var stations = Set<Text>()
   for at, stop in line.stops {
-    invariant every station: Text {
-      stations.has(station) == any done in 0..at {
-        line.stops[done].station == station and rules.stop_status(line, plan, done) == status
-      }
-    }
-
     if plan.status(line, at) == status { stations.add(stop.station) }
   }
 

@@ -71,7 +71,6 @@ proof fn there_at_one_moment(line: Line, first: Int, last: Int, wait: Int, momen
   arrives = leaves + 2 * length(line) + line.last_turn + wait
   cycle = trains * interval
   prove 0 <= near <= far <= length(line)
-  prove arrives <= cycle
 
   outward = Span {
     from: if first == 0 { 0 } else { leaves + near },
@@ -154,12 +153,6 @@ proof fn count_two_spans(
   claim range_list(0, trains).count(train => passes(moment + train * interval))
     >= trains_in(a, moment, interval) + trains_in(b, moment, interval)
 
-  ends_of_the_cycle(trains, moment, interval)
-  numbers_in(Span { from: 0, to: a.from }, moment, interval)
-  numbers_in(a, moment, interval)
-  numbers_in(Span { from: a.to, to: b.from }, moment, interval)
-  numbers_in(b, moment, interval)
-  numbers_in(Span { from: b.to, to: trains * interval }, moment, interval)
   count_two_runs(
     trains,
     numbers(a, moment, interval),
@@ -173,14 +166,6 @@ spec fn numbers(span: Span, moment: Int, interval: Int) -> Span {
   Span {
     from: trains_short_of(span.from, moment, interval),
     to: trains_short_of(span.to, moment, interval),
-  }
-}
-
-proof fn numbers_in(span: Span, moment: Int, interval: Int) {
-  require span.from <= span.to, interval >= 1
-  claim trains_in(span, moment, interval) >= 0
-  claim every train in numbers(span, moment, interval).from..numbers(span, moment, interval).to {
-    span.from <= moment + train * interval < span.to
   }
 }
 

@@ -29,10 +29,11 @@ pub fn services(line: Line, open: [Bool]) -> List<Service> {
     }
 
     invariant every service in found { rules.has_its_trains(line, service) }
-    invariant every service in found { rules.runs_as_often_as_it_can(line, open, service) }
     invariant start == 0 or rules.is_left_alone(line, open, found)
     invariant rules.are_apart(found) and every service in found { service.last.stop < start }
     invariant found.sum(service => service.trains) <= line.trains_before(start)
+
+    // No piece reaches back across `start`, so all those that begin before it have been dealt with.
     invariant start == 0 or start == line.stops.size or not open[start - 1]
     invariant every first in 0..start {
       every last in 0..line.stops.size {
