@@ -81,3 +81,18 @@ test "a damaged file is read or refused, and never panics" (position: u16, new_b
     return
   }
 }
+
+test "a comment or a quote mark doesn't split a power section in two" {
+  written = each("Downtown#shared", `"Downtown"#shared`, "“Downtown”")
+  expect complaint("Downtown\n  station \"City Hall\"", "{written}\n  station \"City Hall\"")
+    .starts_with("42: ")
+}
+
+test "an apostrophe in a comment doesn't swallow a station's options" {
+  expect complaint(`"Old Town" bus-stop no`, "O'Hare bus-stop no # no road at O'Hare")
+    .starts_with("19: a quote is left open")
+}
+
+test "a backslash stays in a name" {
+  expect read(riverton_text().replace("Zoo", `Zoo\Park`)).lines[2].station(2) == `Zoo\Park`
+}
