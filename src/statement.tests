@@ -41,3 +41,33 @@ test "a time is minutes, with two digits of seconds or none" {
   expect parse_time("4") == 240 and parse_time("1440") == 86_400
   expect parse_time(each("0", "0:00", "4:5", "4:60", "4:", ":30", "-4", "4.5", "1440:01")) is none
 }
+
+// Each of these means something to a shell, a word processor or a network file.
+const awkward: List<Text> = ["a", "é", " ", "#", "'", "\"", "\\", "$", "’", "“"]
+
+fn awkward_text(picks: [u8]) -> Text {
+  picks.first_items(5).map(pick => awkward[Int(pick) % awkward.size]).join("")
+}
+
+test "a name in quotes is read as it's written, whatever the comment" (
+  letters: List<u8>,
+  comment: List<u8>,
+) {
+  quote = each("\"", "'")
+  name = "N{awkward_text(letters).replace(quote, "")}"
+  statement = parsed("station {quote}{name}{quote} spares 2 #{awkward_text(comment)}")
+  expect statement.name == name and statement.count("spares", 0) == 2
+}
+
+test "a bare name is read as it's written, or else refused for a quote mark or a #" (
+  letters: List<u8>,
+  comment: List<u8>,
+) {
+  name = "N{awkward_text(letters).replace(" ", "")}"
+  row = "station {name} spares 2 #{awkward_text(comment)}"
+  if ["#", "'", "\"", "“"].any(mark => name.contains(mark)) {
+    expect parse(1, row) fails Mistake { .. }
+  } else {
+    expect parsed(row).name == name and parsed(row).count("spares", 0) == 2
+  }
+}
