@@ -39,6 +39,8 @@
 - A line that couldn't run its normal service, for want of trains or of turning at a terminal, is
   refused.
 - Two station or section names that differ only in case or in outer spaces are refused.
+- A name is exactly what's written between its double or single quotes, with no escapes. A `#` or a
+  quote mark in an unquoted word is refused, and so is anything that touches a closing quote.
 - Only the first mistake in a network file is reported.
 - A time is from one second to a day, and a count is at most a million.
 - Messages round intervals up to whole minutes.

@@ -1,5 +1,4 @@
 // One row of a network file, such as `line "Red" every 4:00 trains 18`.
-import shlex
 import ./network { Count, Seconds, Side, max_count }
 
 // Something that the planner has to correct. `row` is the number of a line in the file.
@@ -24,9 +23,7 @@ pub type Statement {
 
 // Returns none for a row that's blank or only has a comment.
 pub fn parse(row: Int, text: Str) -> Statement? {
-  words = shlex.split(text, skip_comments: true)
-    else fail Mistake { row, message: `a quote is left open. Write a name as "King's Cross"` }
-
+  words = split_words(row, text)
   if words.any(word => word.chars.any(char => char.is_unsafe_to_print())) {
     fail Mistake { row, message: "a word has a control character in it" }
   }
@@ -46,6 +43,50 @@ pub fn parse(row: Int, text: Str) -> Statement? {
   for pair in words[if keyword.has_name { 2 } else { 1 }..].chunks(2) { statement.add_option(pair) }
 
   statement
+}
+
+const blank = ascii_set(" \t\r")
+
+// A word is exactly what's written, less the quotes around it. A row that could be read in two ways
+// is refused, since a wrong guess at a name would split a station or a power section in two.
+fn split_words(row: Int, text: Str) -> List<Text> {
+  var words = List<Text>(), rest = text.trim_chars(blank)
+  while not rest.is_empty() and not rest.starts_with("#") {
+    (word, after) = first_word(rest) else {
+      message = `a quote is left open, or is curly. Write a name as "King's Cross"`
+      fail Mistake { row, message }
+    }
+
+    if after.starts_with("#") {
+      fail Mistake {
+        row,
+        message: "put a space before a comment, or quotes around a name with a #",
+      }
+    }
+
+    if not after.is_empty() and not blank.has(after[0]) {
+      fail Mistake { row, message: "put a space after a closing quote" }
+    }
+
+    words.push(word)
+    rest = after.trim_chars(blank)
+  }
+
+  words
+}
+
+// Returns the word and what follows it, or none if it has a quote mark that doesn't enclose it.
+fn first_word(text: Str) -> (Str, Str)? {
+  for quote in ["\"", "'"] {
+    if text.strip_prefix(quote) is some(inside) {
+      (word, after) = inside.cut_text(quote)
+      return (word, try after)
+    }
+  }
+
+  end = text.find_in(ascii_set(" \t\r#")) else text.size
+  if text[..end].chars.any(char => char is '"' | '\'' | '“' | '”' | '‘') { return none }
+  (text[..end], text[end..])
 }
 
 fn Statement.add_option(edit self, pair: [Text]) {

@@ -16,6 +16,8 @@ test "a row has a keyword, a name and options in any order" {
 
 test "a row that can't be read says why" {
   expect complaint("station King's Cross").starts_with("7: a quote is left open")
+  expect complaint("station Pier#1").starts_with("7: put a space before a comment")
+  expect complaint(`station "Old"Town`) == "7: put a space after a closing quote"
   expect complaint("staton A").starts_with(`7: unknown keyword "staton"`)
   expect complaint("station Old Town").ends_with("Put quotes around a name of several words")
   expect complaint(`station " "`) == "7: station needs a name"
