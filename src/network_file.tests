@@ -96,3 +96,10 @@ test "an apostrophe in a comment doesn't swallow a station's options" {
 test "a backslash stays in a name" {
   expect read(riverton_text().replace("Zoo", `Zoo\Park`)).lines[2].station(2) == `Zoo\Park`
 }
+
+test "two names that look the same on a page aren't two sections or two stations" {
+  second = each("Down  town", "Down\u{a0}town", "Down town\u{200b}")
+  text = riverton_text().replace("5:00 power Downtown", "5:00 power \"{second}\"")
+  expect read(text.replace("Downtown", `"Down town"`)) fails Mistake { row: 40, .. }
+  expect complaint("Zoo", `"St Anne’s"`).starts_with(`58: "St Anne’s" was written as "St Anne's"`)
+}
