@@ -1,3 +1,4 @@
+import random
 import ./samples { file_text, random_network, riverton, riverton_text }
 
 // Returns what the reader says of the example once some of its text has been replaced.
@@ -102,4 +103,40 @@ test "two names that look the same on a page aren't two sections or two stations
   text = riverton_text().replace("5:00 power Downtown", "5:00 power \"{second}\"")
   expect read(text.replace("Downtown", `"Down town"`)) fails Mistake { row: 40, .. }
   expect complaint("Zoo", `"St Anne’s"`).starts_with(`58: "St Anne’s" was written as "St Anne's"`)
+}
+
+// Ways to type each part of one name, which a reader can hardly tell apart.
+const typings: List<List<Text>> = [
+  ["St", "ST", "S\u{ad}t", "Ｓt", "\u{feff}St"],
+  [" ", "  ", "\u{a0}", "\u{202f}", "\u{3000}", " \u{200b} "],
+  ["René", "Rene\u{301}", "Rene\u{200d}\u{301}"],
+  ["'", "’", "‘", "ʼ", "´", "`"],
+  ["s"],
+  ["-", "‐", "‑", "–", "—", "−"],
+  ["Yard", "Yard ", "Yard\u{2060}", "Yard \u{200b}"],
+]
+
+fn typed(rng_seed: u32) -> Text {
+  var rng = random.new(rng_seed)
+  typings.map(ways => ways[rng.below(ways.size)]).join("")
+}
+
+// Gives names to two lines, to two stations or to two power sections.
+fn renamed(kind: Int, first: Str, second: Str) -> Text {
+  (a, b) = [("Red", "Green"), ("Hospital", "Zoo"), ("R3", "B3")][kind]
+  riverton_text().replace(" {a}", " \"{first}\"").replace(" {b}", " \"{second}\"")
+}
+
+test "a name that's typed in two ways is refused" (first: u32, second: u32) {
+  kind = each(0..3)
+  if typed(first) != typed(second) {
+    expect read(renamed(kind, typed(first), typed(second))) fails Mistake { .. }
+  }
+
+  _ = read(renamed(kind, typed(first), "Other"))
+}
+
+test "names that a reader can tell apart are accepted" {
+  (first, second) = each(("P1-11", "P11-1"), ("P1 11", "P11 1"), ("R1", "R1'"), ("Rene", "René"))
+  _ = read(renamed(each(0..3), first, second))
 }
