@@ -38,7 +38,9 @@
   the quickest.
 - A line that couldn't run its normal service, for want of trains or of turning at a terminal, is
   refused.
-- Two station or section names that differ only in case or in outer spaces are refused.
+- Two line, station or section names are refused if they differ only in case, in invisible
+  characters, or in how a space, a dash, an apostrophe or an accent was typed. Letters of different
+  alphabets, such as a Latin and a Cyrillic C, still make different names.
 - A name is exactly what's written between its double or single quotes, with no escapes. A `#` or a
   quote mark in an unquoted word is refused, and so is anything that touches a closing quote.
 - Only the first mistake in a network file is reported.

@@ -46,7 +46,7 @@ type Reader {
 }
 
 fn Reader.read_line(edit self, heading: Statement, body: [Statement]) -> Line {
-  if not @line_names.add(unicode.name_key(heading.name)) {
+  if not @line_names.add(appearance(heading.name)) {
     fail heading.mistake("there's already a line called {heading.name}")
   }
 
@@ -142,8 +142,27 @@ fn describe(problem: LineProblem) -> Text {
 type Spellings { by_key: Map<Text, Text> = Map() }
 
 fn Spellings.check(edit self, row: Statement, name: Str) {
-  first = @by_key.get_or_insert(unicode.name_key(name), name)
-  if first != name {
-    fail row.mistake("\"{name}\" was written as \"{first}\" before")
+  first = @by_key.get_or_insert(appearance(name), name)
+  if first == name { return }
+  var message = "\"{name}\" was written as \"{first}\" before"
+  if unicode.name_key(name) != unicode.name_key(first) {
+    message.add(". Look for an unusual space, dash, apostrophe or hidden character")
   }
+
+  fail row.mistake(message)
+}
+
+// This is the same for two names that a reader would take for one.
+fn appearance(name: Str) -> Text {
+  var visible = ""
+  for char in name.chars {
+    if not unicode.is_default_ignorable(char) { visible.push_char(plain_form(char)) }
+  }
+
+  unicode.name_key(unicode.words(unicode.nfkc(visible)).join(" "))
+}
+
+fn plain_form(char: Char) -> Char {
+  if char is '’' | '‘' | 'ʼ' | '´' | '`' { return '\'' }
+  if char == '−' or unicode.category(char) == :dash_punctuation { '-' } else { char }
 }
