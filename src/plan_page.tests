@@ -89,3 +89,8 @@ test "the page and the file list each station once, with its status and message"
 }
 
 fn cells(notice: Notice) -> List<Text> { [notice.station, notice.status.name, notice.message()] }
+
+test "a file of messages tells a spreadsheet that it's UTF-8" {
+  notice = Notice { station: "Café", status: :closed, advice: "" }
+  expect messages([notice]).starts_with("\u{feff}station,status,message\r\nCafé,closed,")
+}
