@@ -46,7 +46,8 @@
 - Only the first mistake in a network file is reported.
 - A time is from one second to a day, and a count is at most a million.
 - Messages round intervals up to whole minutes.
-- In a messages file, a cell that a spreadsheet would run as a formula gets an apostrophe in front.
+- A messages file is for spreadsheets. It's UTF-8 with a byte-order mark, and a cell that would run
+  as a formula gets an apostrophe in front.
 - Plans are renumbered when the network changes. Each page shows an edition, taken from the network
   file's bytes, so that old printouts can be told from new ones.
 - The folder's parent has to exist, and the folder can't be a link or be named as `.`.

@@ -151,5 +151,5 @@ pub fn messages(stations: [Notice]) -> Text {
     writer.write_row([notice.station, notice.status.name, notice.message()])
   }
 
-  writer.take_text()
+  "\u{feff}" + writer.take_text()  // Without this mark, Excel garbles letters such as é.
 }
