@@ -105,12 +105,28 @@ test "a folder in a playbook is left alone, even with a page's name" with scenar
   })
 }
 
+// Leaves the marker as earlier versions wrote it.
+fn drop_list_of_files() {
+  marker = read_file("out/.subway-playbook") else panic("a playbook has a marker")
+  write_file("out/.subway-playbook", "{marker.lines()[0]}\n")
+}
+
 test "a playbook whose marker has no list of files is still replaced" with scenarios {
   with_tool(() => {
     expect run_command("riverton out").exit_code == 0
-    marker = read_file("out/.subway-playbook") else panic("a playbook has a marker")
-    write_file("out/.subway-playbook", "{marker.lines()[0]}\n")
+    drop_list_of_files()
     expect run_command("tiny out").exit_code == 0 and read_file("out/plan-2.html") is none
+  })
+}
+
+test "a hand-written plan is left alone, even if the marker has no list of files" with scenarios {
+  with_tool(() => {
+    expect run_command("riverton out").exit_code == 0
+    drop_list_of_files()
+    write_file("out/plan-37.html", "mine")
+    expect run_command("tiny out")
+      == refusal(3, "out wasn't replaced, as plan-37.html in it isn't part of a playbook")
+    expect read_file("out/plan-37.html") == "mine"
   })
 }
 
