@@ -130,6 +130,29 @@ test "a hand-written plan is left alone, even if the marker has no list of files
   })
 }
 
+test "a folder is replaced just if the last run wrote every file in it" (
+  seed: u32,
+  has_list: Bool,
+  kind: u8,
+  number: u8,
+) with scenarios {
+  set_time_limit(120s)
+  (start, end) = [("line", "html"), ("plan", "html"), ("messages", "csv")][Int(kind) % 3]
+  name = "out/{start}-{1 + number % 8}.{end}"
+  with_tool(() => {
+    write_file("made-up", file_text(random_network(seed)))
+    expect run_command("made-up out").exit_code == 0
+    if not has_list { drop_list_of_files() }
+    if read_file(name) is none {
+      write_file(name, "mine")
+      expect run_command("tiny out").exit_code == 3 and read_file(name) == "mine"
+      scenarios.remove_file(name)
+    }
+
+    expect run_command("tiny out").exit_code == 0
+  })
+}
+
 test "a file that's added while the pages are being written is left alone" with scenarios {
   with_tool(() => {
     if each(false, true) { expect run_command("tiny out").exit_code == 0 }
