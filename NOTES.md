@@ -52,4 +52,4 @@
   file's bytes, so that old printouts can be told from new ones.
 - The folder's parent has to exist, and the folder can't be a link or be named as `.`.
 - A file is a playbook's own if its hidden `.subway-playbook` lists it, even if it has been edited
-  since. In a playbook from before there was such a list, any file that's named like a page is.
+  since. A playbook from before there was such a list only owns the files that its index leads to.

@@ -77,9 +77,24 @@ fn check_replaceable(out: Path) {
 // A name can't tell a plan that somebody wrote by hand from one of ours, but the marker's list can.
 fn check_all_listed(out: Path) {
   marker = io.read_text("{out}/{marker_file}") catch io.Error { reason: :missing, .. } { return }
-  listed = Set.of(marker.lines())
-  if listed.size <= 1 { return }  // Earlier versions wrote no list.
+  rows = marker.lines()
+  listed = if rows.size > 1 { Set.of(rows[1..].map(row => Text(row))) } else { indexed_files(out) }
   for name in io.list_names(out) {
     if name != marker_file and not listed.has(name) { fail ForeignFile { name } }
   }
+}
+
+// Earlier versions wrote no list, but their index has one link to each line and each plan.
+fn indexed_files(out: Path) -> Set<Text> {
+  index = io.read_text("{out}/{layout.index_file}") catch io.Error { reason: :missing, .. } {
+    Text("")
+  }
+
+  var files = Set.of([Text(layout.index_file)])
+  for line in 0..index.count("<a href='./line-") { files.add(layout.line_file(line)) }
+  for plan in 0..index.count("<a href='./plan-") {
+    files.extend([layout.plan_file(plan), layout.messages_file(plan)])
+  }
+
+  files
 }
