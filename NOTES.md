@@ -49,7 +49,7 @@
 - A messages file is for spreadsheets. It's UTF-8 with a byte-order mark, and a cell that would run
   as a formula gets an apostrophe in front.
 - Plans are renumbered when the network changes. Each page shows an edition, taken from the network
-  file's bytes, so that old printouts can be told from new ones.
+  file's bytes and from the plans, so that old printouts can be told from new ones.
 - The folder's parent has to exist, and the folder can't be a link or be named as `.`.
 - A file is a playbook's own if its hidden `.subway-playbook` lists it, even if it has been edited
   since. A playbook from before there was such a list only owns the files that its index leads to.

@@ -31,7 +31,7 @@ fn main() -> u8 {
   }
 
   book = Playbook(subway)
-  edition = Text(codec.hex(sha256.sha256(text)).first_bytes(8))
+  edition = edition_of(text, book)
   folder.save(options.out.path(), book, edition) catch e {
     return report(cannot_write, match e {
       folder.ForeignFile(file) =>
@@ -46,6 +46,12 @@ fn main() -> u8 {
     "Wrote {plans} for {book.entries.size.with_commas()} blockages to {options.out} (edition {edition})."
   )
   0
+}
+
+// The plans count too, since another version of this program may answer the same file differently.
+fn edition_of(network_text: Str, book: Playbook) -> Text {
+  numbers = book.entries.map(entry => entry.plan)
+  codec.hex(sha256.sha256("{network_text}{book.plans}{numbers}")).first_bytes(8)
 }
 
 fn report(exit_code: u8, message: Str) -> u8 {

@@ -33,13 +33,19 @@ fn refusal(exit_code: u8, message: Str) -> CommandResult {
 test "it writes an index, and a page and messages for each plan" with scenarios {
   with_tool(() => {
     expect run_command("riverton out")
-      == CommandResult { stdout: "Wrote 36 plans for 178 blockages to out (edition e0f941a4).\n" }
+      == CommandResult { stdout: "Wrote 36 plans for 178 blockages to out (edition 027f7e84).\n" }
     for name in ["index.html", "line-3.html", "plan-36.html"] {
-      expect read_file("out/{name}") is some(page) and page.contains("Edition e0f941a4")
+      expect read_file("out/{name}") is some(page) and page.contains("Edition 027f7e84")
     }
 
     expect read_file("out/messages-1.csv") is some(rows) and rows.lines().size == 19
   })
+}
+
+test "the edition changes with the network's file, and with the plans that are made from it" {
+  (book, other_book) = (Playbook(riverton()), Playbook(random_network(1)))
+  expect edition_of("a", book) != edition_of("b", book)
+  expect edition_of("a", book) != edition_of("a", other_book)
 }
 
 test "the example's index leads from every blockage to its answer" with scenarios {
