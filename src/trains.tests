@@ -1,9 +1,10 @@
 import ./network { clock_text }
-import ./samples { riverton }
+import ./network_file
+import ./samples { riverton_text }
 
 // Takes the tunnels as = for open and x for closed.
-fn planned(line_number: Int, tunnels: Str) -> List<Text> {
-  line = riverton().lines[line_number]
+fn planned(line_number: Int, tunnels: Str, text: Str = riverton_text()) -> List<Text> {
+  line = network_file.read(text).lines[line_number]
   services(line, tunnels.bytes.map(byte => byte == '=')).map(service => {
     ends = "{line.station(service.first.stop)} to {line.station(service.last.stop)}"
     "{ends}, {service.trains} every {clock_text(service.interval)}"
@@ -49,4 +50,22 @@ test "open track has no service without two crossovers and a train" {
   expect planned(2, "=x") == []
   expect planned(1, "xxxx=x") == []
   expect planned(0, "xxxxxxxxx") == []
+}
+
+// The example, with sidings at this station that hold many trains but take long to turn each.
+fn with_sidings_at(station: Str) -> Text {
+  riverton_text().replace("station {station}\n", "station {station}\ncrossover turn 20 berths 10\n")
+}
+
+test "slow sidings aren't used where a quick crossover lets trains run more often" {
+  expect planned(1, "==xx==", with_sidings_at("Museum"))[0] == "Harbor to Museum, 3 every 7:00"
+}
+
+test "slow sidings at a terminal don't make a line too short of trains to be accepted" {
+  expect planned(1, "======", with_sidings_at("Harbor")) == planned(1, "======")
+}
+
+test "a piece doesn't count on trains in a terminal's sidings, which normal service needn't use" {
+  text = with_sidings_at("Harbor").replace("trains 10", "trains 20")
+  expect available_trains(network_file.read(text).lines[1], 0, 2) == 3
 }
