@@ -62,11 +62,36 @@ pub type Line {
   claim @stops[0].turns_service(:after, @first_turn, @interval)
   claim @stops[@tunnels.size].turns_service(:before, @last_turn, @interval)
 
-// This terminal turns a train in this time, and can do so once in every interval.
+// At a terminal, it could turn the trains that come from this side, one in every interval.
+spec fn Crossover.suits_terminal(self, from: Side, interval: Int) -> Bool {
+  (@from is none or @from == from)
+    and (@side is none or @side == from)
+    and @turn <= interval * @berths
+}
+
+// This terminal can turn normal service in this time, and no sooner. The file doesn't say which
+// crossover it uses, so a longer time would count on trains that may have left.
 spec fn Stop.turns_service(self, from: Side, turn: Int, interval: Int) -> Bool {
-  @best_crossover(from, is_far_side_open: false) is some(crossover)
-    and crossover.turn == turn
-    and crossover.turn <= interval * crossover.berths
+  (any crossover in @crossovers {
+    crossover.suits_terminal(from, interval) and crossover.turn == turn
+  })
+    and every crossover in @crossovers {
+      if crossover.suits_terminal(from, interval) { turn <= crossover.turn }
+    }
+}
+
+// Some crossover at each terminal lets these trains keep this interval, with the spares set aside.
+spec fn could_run(interval: Seconds, trains: Int, stops: [Stop], tunnels: [Tunnel]) -> Bool {
+  if tunnels.size == 0 or stops.size != tunnels.size + 1 { return false }
+  one_way = tunnels.sum(tunnel => Int(tunnel.run))
+  running = trains - stops.sum(stop => Int(stop.spares))
+  any first in stops[0].crossovers {
+    any last in stops[tunnels.size].crossovers {
+      first.suits_terminal(:after, interval)
+        and last.suits_terminal(:before, interval)
+        and (2 * one_way + first.turn + last.turn).ceil_div(interval) <= running
+    }
+  }
 }
 
 // The most trains that normal service can have short of this stop, with the spares that wait there.
@@ -92,6 +117,8 @@ pub fn Line.new(
   take stops: List<Stop>,
   take tunnels: List<Tunnel>,
 ) -> Line {
+  claim succeeds == could_run(interval, trains, old stops, old tunnels)
+
   if tunnels.is_empty() or stops.size != tunnels.size + 1 { fail LineProblem.too_short }
 
   first_turn = terminal_turn(stops[0], :after, interval)

@@ -152,22 +152,28 @@ pub spec fn runs_wherever_it_can(line: Line, open: [Bool], services: [Service]) 
   }
 }
 
-// No crossover that trains could use here can turn them as often as this.
-pub spec fn is_too_often(line: Line, open: [Bool], stop: Int, from: Side, interval: Int) -> Bool {
-  crossovers = line.stops.get(stop)?.crossovers else return false
-  every crossover in crossovers {
-    if may_use(crossover, open, stop, from) { interval * crossover.berths < crossover.turn }
-  }
+// By these two crossovers, one end couldn't turn trains a second more often than this, or the piece
+// hasn't the trains to run 30 seconds more often.
+pub spec fn cannot_beat(line: Line, first: Turn, last: Turn, interval: Int) -> Bool {
+  one_way = time_to(line, last.stop) - time_to(line, first.stop)
+  (interval - 1) * first.crossover.berths < first.crossover.turn
+    or (interval - 1) * last.crossover.berths < last.crossover.turn
+    or sure_trains(line, first.stop, last.stop) * (interval - 30)
+      < 2 * one_way + first.crossover.turn + last.crossover.turn
 }
 
-// It runs at the normal interval, or one end couldn't turn it a second more often, or it hasn't the
-// trains to run 30 seconds more often.
+// It runs at the normal interval, or no choice of crossovers at its two ends would do better.
 pub spec fn runs_as_often_as_it_can(line: Line, open: [Bool], service: Service) -> Bool {
-  (first, last) = (service.first.stop, service.last.stop)
-  service.interval == line.interval
-    or is_too_often(line, open, first, :after, service.interval - 1)
-    or is_too_often(line, open, last, :before, service.interval - 1)
-    or sure_trains(line, first, last) * (service.interval - 30) < round_trip(line, service)
+  service.interval == line.interval or every first: Turn {
+    every last: Turn {
+      if first.stop == service.first.stop
+          and last.stop == service.last.stop
+          and may_reverse(line, open, first, :after)
+          and may_reverse(line, open, last, :before) {
+        cannot_beat(line, first, last, service.interval)
+      }
+    }
+  }
 }
 
 // A line that has lost no track runs from end to end, at its normal interval.

@@ -100,9 +100,7 @@ fn longest_service(line: Line, open: [Bool], start: Int, end: Int) -> Service? {
 
 fn first_turn(line: Line, open: [Bool], start: Int, end: Int) -> Turn? {
   claim if result is some(turn) {
-    start <= turn.stop < end
-      and rules.may_reverse(line, open, turn, :after)
-      and rules.is_too_often(line, open, turn.stop, :after, turn.crossover.spacing() - 1)
+    start <= turn.stop < end and rules.may_reverse(line, open, turn, :after)
   }
 
   claim every stop in start..end {
@@ -124,9 +122,7 @@ fn first_turn(line: Line, open: [Bool], start: Int, end: Int) -> Turn? {
 
 fn last_turn(line: Line, open: [Bool], start: Int, end: Int) -> Turn? {
   claim if result is some(turn) {
-    start < turn.stop <= end
-      and rules.may_reverse(line, open, turn, :before)
-      and rules.is_too_often(line, open, turn.stop, :before, turn.crossover.spacing() - 1)
+    start < turn.stop <= end and rules.may_reverse(line, open, turn, :before)
   }
 
   claim every stop in start + 1..end + 1 {
@@ -149,9 +145,7 @@ fn last_turn(line: Line, open: [Bool], start: Int, end: Int) -> Turn? {
 // How trains that come from this side can reverse at a stop, if they can get there and do it.
 fn turn_at(line: Line, open: [Bool], stop: Int, from: Side) -> Turn? {
   claim if result is some(turn) {
-    turn.stop == stop
-      and rules.may_reverse(line, open, turn, from)
-      and rules.is_too_often(line, open, stop, from, turn.crossover.spacing() - 1)
+    turn.stop == stop and rules.may_reverse(line, open, turn, from)
   }
 
   claim if open.get(if from == :before { stop - 1 } else { stop }) == true {
