@@ -34,8 +34,7 @@
   in it.
 - Lines don't lend each other trains, and trains or spares beyond a piece's end crossovers aren't
   used.
-- Of a station's usable crossovers, the plan takes the one that turns trains most often, and then
-  the quickest.
+- Of crossovers that are as good as each other, the plan takes the one that's listed first.
 - A line that couldn't run its normal service, for want of trains or of turning at a terminal, is
   refused.
 - Two line, station or section names are refused if they differ only in case, in invisible

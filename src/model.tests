@@ -78,14 +78,24 @@ fn shortest_spacing(crossover: Crossover) -> Int {
   spacing
 }
 
-fn best_turn(line: Line, usable: [Bool], stop: Int, from: Side) -> Turn {
-  choices = crossovers_for(line, usable, stop, from)
-  by_merit = choices.sorted_by(crossover => (shortest_spacing(crossover), crossover.turn))
-  Turn { stop, crossover: by_merit[0] }
+// Of services that are as good as each other, it takes the one whose crossovers are listed first.
+fn service_on(line: Line, usable: [Bool], from: Int, to: Int) -> Service {
+  var choices = List<Service>()
+  for a in crossovers_for(line, usable, from, :after) {
+    for b in crossovers_for(line, usable, to, :before) {
+      choices.push(
+        service_by(line, Turn { stop: from, crossover: a }, Turn { stop: to, crossover: b })
+      )
+    }
+  }
+
+  quickest_first =
+    choices.sorted_by(choice => choice.first.crossover.turn + choice.last.crossover.turn)
+  quickest_first.sorted_by(choice => choice.interval)[0]
 }
 
-fn service_on(line: Line, usable: [Bool], from: Int, to: Int) -> Service {
-  (first, last) = (best_turn(line, usable, from, :after), best_turn(line, usable, to, :before))
+fn service_by(line: Line, first: Turn, last: Turn) -> Service {
+  (from, to) = (first.stop, last.stop)
   one_way = numbers(from, to).sum(at => Int(line.tunnels[at].run))
   round_trip = one_way + last.crossover.turn + one_way + first.crossover.turn
   available = trains_for(line, from, to)

@@ -28,15 +28,13 @@ pub data Stop {
   has_bus_stop: Bool = true,
 }
 
-// Returns the crossover that can most often reverse the trains that come from this side. To use one
-// on the far side, a train has to run past the platform and into the next tunnel.
-pub fn Stop.best_crossover(self, from: Side, is_far_side_open: Bool) -> Crossover? {
-  usable = @crossovers.filter(crossover => {
+// Returns the crossovers that can reverse the trains that come from this side. To use one on the
+// far side, a train has to run past the platform and into the next tunnel.
+pub fn Stop.usable_crossovers(self, from: Side, is_far_side_open: Bool) -> List<Crossover> {
+  @crossovers.filter(crossover => {
     takes_them = crossover.from is none or crossover.from == from
     takes_them and (crossover.side is none or crossover.side == from or is_far_side_open)
   })
-
-  usable.min_by(crossover => (crossover.spacing(), crossover.turn))
 }
 
 // Both tracks between two neighboring stops.
@@ -131,13 +129,17 @@ pub fn Line.new(
 }
 
 fn terminal_turn(terminal: Stop, from: Side, interval: Seconds) -> Seconds {
-  crossover = terminal.best_crossover(from, is_far_side_open: false)
-    else fail LineProblem.cannot_turn(terminal.station)
-  if crossover.spacing() > interval {
-    fail LineProblem.turns_too_slowly(terminal.station, crossover.spacing())
-  }
+  claim succeeds
+    == any crossover in terminal.crossovers { crossover.suits_terminal(from, interval) }
+  claim if succeeds { terminal.turns_service(from, result, interval) }
 
-  crossover.turn
+  usable = terminal.usable_crossovers(from, is_far_side_open: false)
+  busiest = usable.min_by(crossover => crossover.spacing())
+    else fail LineProblem.cannot_turn(terminal.station)
+  often_enough = usable.filter(crossover => crossover.spacing() <= interval)
+  quickest = often_enough.min_by(crossover => crossover.turn)
+    else fail LineProblem.turns_too_slowly(terminal.station, busiest.spacing())
+  quickest.turn
 }
 
 pub fn Line.station(self, stop: Int) -> Str { @stops[stop].station }

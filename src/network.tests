@@ -2,23 +2,22 @@ fn stop_with(crossovers: [Crossover]) -> Stop { Stop { station: "A", crossovers:
 
 test "a crossover beyond the platform needs the tunnel that it lies in" {
   stop = stop_with([Crossover { turn: 240, side: :after }])
-  expect stop.best_crossover(:before, is_far_side_open: false) is none
-  expect stop.best_crossover(:before, is_far_side_open: true) is not none
-  expect stop.best_crossover(:after, is_far_side_open: false) is not none
+  expect stop.usable_crossovers(:before, is_far_side_open: false) == []
+  expect stop.usable_crossovers(:before, is_far_side_open: true) == stop.crossovers
+  expect stop.usable_crossovers(:after, is_far_side_open: false) == stop.crossovers
 }
 
 test "a one-way crossover only takes trains from its side" {
   stop = stop_with([Crossover { turn: 240, from: :before }])
-  expect stop.best_crossover(:before, is_far_side_open: false) is not none
-  expect stop.best_crossover(:after, is_far_side_open: true) is none
+  expect stop.usable_crossovers(:before, is_far_side_open: false) == stop.crossovers
+  expect stop.usable_crossovers(:after, is_far_side_open: true) == []
 }
 
-test "the best crossover turns trains most often, and then soonest" {
-  single = Crossover { turn: 200 }
-  double = Crossover { turn: 300, berths: 2 }
-  quick = Crossover { turn: 150 }
-  expect stop_with([single, double]).best_crossover(:after, false) == double
-  expect stop_with([single, double, quick]).best_crossover(:after, false) == quick
+test "normal service turns by the quickest crossover that can turn it often enough" {
+  terminal = stop_with([Crossover { turn: 300, berths: 2 }, Crossover { turn: 200 }])
+  expect terminal_turn(terminal, :after, 200) == 200
+  expect terminal_turn(terminal, :after, 199) == 300
+  expect terminal_turn(terminal, :after, 149) fails :turns_too_slowly("A", 150)
 }
 
 // A round trip takes 2 * 6:00 of running and 2 * 4:00 of turning.

@@ -81,82 +81,148 @@ fn longest_service(line: Line, open: [Bool], start: Int, end: Int) -> Service? {
       and service.interval == line.interval
   }
 
-  first = try first_turn(line, open, start, end)
-  last = try last_turn(line, open, first.stop, end)
-  available = available_trains(line, first.stop, last.stop)
-  prove every from in first.stop..last.stop {
-    every to in from + 1..last.stop + 1 { rules.sure_trains(line, from, to) <= available }
+  first = try first_end(line, open, start, end)
+  last = try last_end(line, open, first, end)
+  available = available_trains(line, first, last)
+  prove every from in first..last {
+    every to in from + 1..last + 1 { rules.sure_trains(line, from, to) <= available }
   } by {
-    longer_pieces_have_more(line, first.stop, from, to, last.stop)
+    longer_pieces_have_more(line, first, from, to, last)
   }
 
   if available == 0 { return none }
 
   // The trains outside the two turns go unused, which can only leave more to spare.
-  proof trains_before_grows(line, start, first.stop)
-  proof trains_before_grows(line, last.stop + 1, end + 1)
-  schedule(line, first, last, available)
+  proof trains_before_grows(line, start, first)
+  proof trains_before_grows(line, last + 1, end + 1)
+  best_service(line, open, first, last, available)
 }
 
-fn first_turn(line: Line, open: [Bool], start: Int, end: Int) -> Turn? {
-  claim if result is some(turn) {
-    start <= turn.stop < end and rules.may_reverse(line, open, turn, :after)
+fn first_end(line: Line, open: [Bool], start: Int, end: Int) -> Int? {
+  proved require every tunnel in start..end { open.get(tunnel) == true }
+  claim if result is some(stop) {
+    start <= stop < end and rules.can_reverse_at(line, open, stop, :after)
   }
 
   claim every stop in start..end {
-    if open.get(stop) == true and rules.can_reverse_at(line, open, stop, :after) {
-      result is some(turn) and turn.stop <= stop
-    }
-  }
-
-  claim if start == 0 and end > 0 and open.get(0) == true {
-    result is some(turn) and turn.stop == 0 and turn.is_normal(line, line.first_turn)
+    if rules.can_reverse_at(line, open, stop, :after) { result is some(found) and found <= stop }
   }
 
   for stop in start..end {
-    if turn_at(line, open, stop, :after) is some(turn) { return turn }
+    if not turns_at(line, open, stop, :after).is_empty() { return stop }
   }
 
   none
 }
 
-fn last_turn(line: Line, open: [Bool], start: Int, end: Int) -> Turn? {
-  claim if result is some(turn) {
-    start < turn.stop <= end and rules.may_reverse(line, open, turn, :before)
+fn last_end(line: Line, open: [Bool], start: Int, end: Int) -> Int? {
+  proved require every tunnel in start..end { open.get(tunnel) == true }
+  claim if result is some(stop) {
+    start < stop <= end and rules.can_reverse_at(line, open, stop, :before)
   }
 
   claim every stop in start + 1..end + 1 {
-    if open.get(stop - 1) == true and rules.can_reverse_at(line, open, stop, :before) {
-      result is some(turn) and stop <= turn.stop
-    }
-  }
-
-  claim if start < end and end == open.size == line.tunnels.size and open.get(end - 1) == true {
-    result is some(turn) and turn.stop == end and turn.is_normal(line, line.last_turn)
+    if rules.can_reverse_at(line, open, stop, :before) { result is some(found) and stop <= found }
   }
 
   for stop in reverse start + 1..end + 1 {
-    if turn_at(line, open, stop, :before) is some(turn) { return turn }
+    if not turns_at(line, open, stop, :before).is_empty() { return stop }
   }
 
   none
 }
 
-// How trains that come from this side can reverse at a stop, if they can get there and do it.
-fn turn_at(line: Line, open: [Bool], stop: Int, from: Side) -> Turn? {
-  claim if result is some(turn) {
-    turn.stop == stop and rules.may_reverse(line, open, turn, from)
+// The ways to reverse at a stop, for trains that come by the open tunnel on this side of it.
+fn turns_at(line: Line, open: [Bool], stop: Int, from: Side) -> List<Turn> {
+  proved require open.get(if from == :before { stop - 1 } else { stop }) == true
+  claim every turn: Turn {
+    result.has(turn) == (turn.stop == stop and rules.may_reverse(line, open, turn, from))
   }
 
-  claim if open.get(if from == :before { stop - 1 } else { stop }) == true {
-    (result is not none) == rules.can_reverse_at(line, open, stop, from)
-  }
+  claim result.is_empty() != rules.can_reverse_at(line, open, stop, from)
 
-  (near, far) = if from == :before { (stop - 1, stop) } else { (stop, stop - 1) }
-  if not open[near] { return none }
-  crossover = try line.stops[stop].best_crossover(from, is_far_side_open: open.get(far) == true)
-  Turn { stop, crossover }
+  far = if from == :before { stop } else { stop - 1 }
+  usable = line.stops[stop].usable_crossovers(from, is_far_side_open: open.get(far) == true)
+  usable.map(crossover => Turn { stop, crossover })
 }
+
+// Tries every pair of crossovers, since one that turns trains more often may keep each for longer.
+// Of those that run most often, it takes the quickest, which needs the fewest trains.
+fn best_service(line: Line, open: [Bool], first: Int, last: Int, available: Int) -> Service {
+  proved require 0 <= first < last <= open.size and open.size == line.tunnels.size
+  proved require open[first] and open[last - 1]
+  proved require available >= 1 and available == rules.sure_trains(line, first, last)
+  claim result.first.stop == first and result.last.stop == last and result.trains <= available
+  claim rules.may_reverse(line, open, result.first, :after)
+  claim rules.may_reverse(line, open, result.last, :before)
+  claim rules.can_keep_its_interval(line, result)
+  claim rules.runs_as_often_as_it_can(line, open, result)
+  claim if first == 0 and last == open.size { result.interval == line.interval }
+
+  (firsts, lasts) = (turns_at(line, open, first, :after), turns_at(line, open, last, :before))
+  prove every turn in firsts { turn.stop == first }
+  prove every turn in lasts { turn.stop == last }
+  choices = schedules(line, firsts, lasts, available)
+  best = choices.min_by(service => (service.interval, service.turning_time()))
+    else panic("each end has a crossover")
+  prove every other in choices {
+    best.interval == line.interval
+      or rules.cannot_beat(line, other.first, other.last, best.interval)
+  } by {
+    no_better_than(line, other, best.interval, available)
+  }
+
+  prove every a in firsts {
+    every b in lasts {
+      best.interval == line.interval or rules.cannot_beat(line, a, b, best.interval)
+    }
+  }
+
+  prove if first == 0 and last == open.size { best.interval == line.interval } by {
+    prove any turn in firsts { turn.is_normal(line, line.first_turn) }
+    prove any turn in lasts { turn.is_normal(line, line.last_turn) }
+    prove any other in choices {
+      other.first.is_normal(line, line.first_turn) and other.last.is_normal(line, line.last_turn)
+    }
+
+    prove every other in choices {
+      if other.first.is_normal(line, line.first_turn)
+          and other.last.is_normal(line, line.last_turn) {
+        other.interval == line.interval
+      }
+    } by {
+      normal_turns_keep_time(line, other, available)
+    }
+  }
+
+  best
+}
+
+// Returns a service for each way to turn at one end and each way to turn at the other.
+fn schedules(line: Line, firsts: [Turn], lasts: [Turn], available: Int) -> List<Service> {
+  proved require available >= 1 and every first in firsts {
+    every last in lasts { 0 <= first.stop < last.stop <= line.tunnels.size }
+  }
+
+  claim every service in result {
+    firsts.has(service.first) and lasts.has(service.last) and service.is_scheduled(line, available)
+  }
+
+  claim every first in firsts {
+    every last in lasts {
+      any service in result { service.first == first and service.last == last }
+    }
+  }
+
+  var found = List<Service>()
+  for first in firsts {
+    for last in lasts { found.push(schedule(line, first, last, available)) }
+  }
+
+  found
+}
+
+fn Service.turning_time(self) -> Int { @first.crossover.turn + @last.crossover.turn }
 
 // No train can pass a blockage, so a piece of line has only its stations' spares and the trains
 // that are on it at the time. Those run one interval apart, so any part of their round trip is sure
@@ -190,15 +256,20 @@ pub fn available_trains(line: Line, first: Int, last: Int) -> Int {
   running + spare_trains(line.stops[first..last + 1])
 }
 
+// It runs as often as its own two crossovers and these trains allow.
+spec fn Service.is_scheduled(self, line: Line, available: Int) -> Bool {
+  least = max(line.interval, max(@first.crossover.spacing(), @last.crossover.spacing()))
+  round_trip = rules.round_trip(line, self)
+  @trains <= available
+    and rules.can_keep_its_interval(line, self)
+    and (@interval == least or available * (@interval - interval_step) < round_trip)
+    and (@interval == least or available * least < round_trip)
+}
+
 // Runs as often as the crossovers and the trains allow, but no more often than normal.
 fn schedule(line: Line, first: Turn, last: Turn, available: Int) -> Service {
   proved require available >= 1 and 0 <= first.stop < last.stop <= line.tunnels.size
-  claim result.first == first and result.last == last and result.trains <= available
-  claim rules.can_keep_its_interval(line, result)
-  spec least = max(line.interval, max(first.crossover.spacing(), last.crossover.spacing()))
-  claim result.interval == least
-    or available * (result.interval - interval_step) < rules.round_trip(line, result)
-  claim if rules.round_trip(line, result) <= available * least { result.interval == least }
+  claim result.first == first and result.last == last and result.is_scheduled(line, available)
 
   one_way = running_time(line.tunnels[first.stop..last.stop])
   round_trip = 2 * one_way + first.crossover.turn + last.crossover.turn
@@ -213,6 +284,22 @@ fn schedule(line: Line, first: Turn, last: Turn, available: Int) -> Service {
 pub fn Service.calls_at(self, stop: Int) -> Bool { @first.stop <= stop <= @last.stop }
 
 pub fn Service.joins(self, from: Int, to: Int) -> Bool { @calls_at(from) and @calls_at(to) }
+
+proof fn no_better_than(line: Line, other: Service, interval: Int, available: Int) {
+  require available >= 1 and available == rules.sure_trains(line, other.first.stop, other.last.stop)
+  require other.is_scheduled(line, available) and line.interval <= interval <= other.interval
+  claim interval == line.interval or rules.cannot_beat(line, other.first, other.last, interval)
+}
+
+proof fn normal_turns_keep_time(line: Line, service: Service, available: Int) {
+  require service.first.stop == 0 and service.last.stop == line.tunnels.size
+  require available == rules.sure_trains(line, 0, line.tunnels.size)
+  require service.is_scheduled(line, available)
+  claim if service.first.is_normal(line, line.first_turn)
+      and service.last.is_normal(line, line.last_turn) {
+    service.interval == line.interval
+  }
+}
 
 proof fn trains_before_grows(line: Line, earlier: Int, later: Int) {
   require 0 <= earlier <= later <= line.stops.size

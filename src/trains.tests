@@ -69,3 +69,9 @@ test "a piece doesn't count on trains in a terminal's sidings, which normal serv
   text = with_sidings_at("Harbor").replace("trains 10", "trains 20")
   expect available_trains(network_file.read(text).lines[1], 0, 2) == 3
 }
+
+test "sidings are used where they let trains run more often" {
+  text =
+    with_sidings_at("Museum").replace("Harbor", "Harbor spares 9").replace("trains 10", "trains 19")
+  expect planned(1, "==xx==", text)[0] == "Harbor to Museum, 7 every 5:00"
+}
