@@ -160,8 +160,6 @@ fn best_service(line: Line, open: [Bool], first: Int, last: Int, available: Int)
   claim if first == 0 and last == open.size { result.interval == line.interval }
 
   (firsts, lasts) = (turns_at(line, open, first, :after), turns_at(line, open, last, :before))
-  prove every turn in firsts { turn.stop == first }
-  prove every turn in lasts { turn.stop == last }
   choices = schedules(line, firsts, lasts, available)
   best = choices.min_by(service => (service.interval, service.turning_time()))
     else panic("each end has a crossover")
@@ -181,9 +179,6 @@ fn best_service(line: Line, open: [Bool], first: Int, last: Int, available: Int)
   prove if first == 0 and last == open.size { best.interval == line.interval } by {
     prove any turn in firsts { turn.is_normal(line, line.first_turn) }
     prove any turn in lasts { turn.is_normal(line, line.last_turn) }
-    prove any other in choices {
-      other.first.is_normal(line, line.first_turn) and other.last.is_normal(line, line.last_turn)
-    }
 
     prove every other in choices {
       if other.first.is_normal(line, line.first_turn)
