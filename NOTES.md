@@ -13,7 +13,16 @@
 - **Are buses limited?** The spec only limits trains, so a page says how many buses to order.
 - **May others write to the folder during a run?** Here they shouldn't. It's checked for their files
   before the pages are written and again after, but one that's added while the finished pages are
-  being synced and swapped in goes with the old playbook. That's the one known hole in rule 7.
+  being synced and swapped in goes with the old playbook. That's the one known hole in rule 7. To
+  close it, the program would keep the old folder beside the new one and remove only its own files.
+  It would then need the right to edit the folder's parent, and not just the folder.
+- **Should a page that was edited by hand be kept?** Here it's replaced without a warning, like any
+  other page. The alternative is to record each page's checksum, and refuse a folder where one
+  differs.
+- **Is a longer service always better than a more frequent one?** Here trains always run to the
+  outermost usable crossover. If that takes 30 minutes to turn a train, the whole piece has one
+  every 30 minutes, and no buses. The alternative is a longest acceptable interval, past which
+  trains turn earlier and buses do the rest.
 
 ## Rules that must always hold
 1. No train is sent onto track that's blocked or has no power, even to turn around.
