@@ -1,40 +1,44 @@
 # Notes
 
 ## Open questions about the spec
-- **Can trains pass a blockage on the other track?** Here they can't: a blockage closes both tracks.
-- **Is the power always cut at a blockage?** The spec doesn't say, so every stretch gets two
-  answers, one with the power on and one with every section that feeds it switched off.
-- **Which trains are "available" to a piece of line that's cut off?** No train can pass the
-  blockage, so a piece gets only those that are sure to be on it when the timetable is kept, and the
-  spares that wait at its stations. This is stricter than sharing out the line's fleet.
-- **Do lines branch, loop or share track?** Here each line has its own two tracks between two
-  terminals. Lines meet at stations, and may share power sections. A file that suggests otherwise is
-  refused, since a plan for it could send one line's trains into another's blockage.
-- **Are buses limited?** The spec only limits trains, so a page says how many buses to order.
-- **May others write to the folder during a run?** Here they shouldn't. It's checked for their files
-  before the pages are written and again after, but one that's added while the finished pages are
-  being synced and swapped in goes with the old playbook. That's the one known hole in rule 7. To
-  close it, the program would keep the old folder beside the new one and remove only its own files.
-  It would then need the right to edit the folder's parent, and not just the folder.
-- **Should a page that was edited by hand be kept?** Here it's replaced without a warning, like any
-  other page. The alternative is to record each page's checksum, and refuse a folder where one
-  differs.
-- **Is a longer service always better than a more frequent one?** Here trains always run to the
-  outermost usable crossover. If that takes 30 minutes to turn a train, the whole piece has one
-  every 30 minutes, and no buses. The alternative is a longest acceptable interval, past which
-  trains turn earlier and buses do the rest.
+- **May a train that's caught on the closed track be standing on a crossover?** A crossover in one of
+  the single track's end tunnels is reached by a part of the closed track that isn't blocked. Here
+  it's taken to be clear, whether trains change tracks or turn at a terminal by it. The stricter
+  rule would only use crossovers in stations there.
 
 ## Rules that must always hold
 1. No train is sent onto track that's blocked or has no power, even to turn around.
 2. Trains only reverse at a crossover that allows it, and no more often than it can turn them.
-3. A plan never needs more trains than are available, and has enough for the frequency it promises.
+3. A plan never needs more trains than are available, and has enough for the frequency it promises,
+   waits included.
 4. Every station is listed as served by train, served by bus or closed, and its message says the
    same.
 5. Every blockage is in the index, and the page that it leads to is the answer to that blockage.
 6. Nobody is stranded needlessly: track that can have trains has them, and buses bridge the rest.
-7. Writing a playbook never leaves half of one, and never removes anybody else's files.
+7. Writing a playbook never leaves half of one, and never removes anybody else's files. Nobody else
+   may write to the folder during a run, and the program has no access to the folder's parent.
+8. Trains going opposite ways are never on a single track together, or closer than the margin.
+9. Nobody is sent to a closed platform.
 
 ## Other rules that a user would notice
+- Each line has its own two tracks between two terminals. A file that suggests otherwise is refused.
+- A blockage closes both tracks, unless its line has `single-track` and `margin`. There, each place
+  may also be blocked on either track alone, with the power on. With the power off, the answer for
+  both tracks applies.
+- Trains pass a blockage of one track on the other, along the shortest stretch that has a usable
+  crossover at each end. With no such stretch, no train, or an interval over the line's limit, the
+  blockage gets the plan for both tracks with the power on. So a blocked terminal always does.
+- A service on one track counts on the trains of normal service and the spares, and not on any more
+  that the line's `trains` includes. It loses the spares inside the stretch, and the trains that may
+  be caught on the closed track.
+- Half an interval isn't rounded, so with an odd number of seconds it ends in half a second.
+- A `single-track` limit below the normal interval is accepted, and no plan of that line then uses
+  one track. A margin is a time like any other, so it can't be 0.
+- A line that's on one track is never said to be running normally, and every station in the network
+  hears of it.
+- Other services have no longest interval. Trains run to the outermost usable crossover, however
+  slow it is.
+- Buses aren't limited, so a page says how many to order.
 - A plan answers one blockage, on one line's track. At an interchange, other lines keep running
   unless they lose power.
 - A blocked station closes that line's tunnels on both sides of it, and with the power off, both
@@ -59,5 +63,6 @@
 - Plans are renumbered when the network changes. Each page shows an edition, taken from the network
   file's bytes and from the plans, so that old printouts can be told from new ones.
 - The folder's parent has to exist, and the folder can't be a link or be named as `.`.
-- A file is a playbook's own if its hidden `.subway-playbook` lists it, even if it has been edited
-  since. A playbook from before there was such a list only owns the files that its index leads to.
+- A file is a playbook's own if its hidden `.subway-playbook` lists it, so a page that was edited
+  by hand is replaced without a warning. A playbook from before there was such a list only owns the
+  files that its index leads to.
