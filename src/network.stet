@@ -45,6 +45,12 @@ pub fn running_time(tunnels: [Tunnel]) -> Int { tunnels.sum(tunnel => Int(tunnel
 
 pub fn spare_trains(stops: [Stop]) -> Int { stops.sum(stop => Int(stop.spares)) }
 
+// What a line asks of a service whose two directions share one track.
+pub data Sharing {
+  longest_interval: Seconds,
+  margin: Seconds,  // From a train leaving the single track to one entering it the other way.
+}
+
 // Tunnel i joins stops i and i + 1. Only `Line.new` makes a Line, so its normal service can run.
 pub type Line {
   pub readonly name: Text,
@@ -54,6 +60,7 @@ pub type Line {
   pub readonly tunnels: List<Tunnel>,
   pub readonly first_turn: Seconds,  // How long normal service takes to turn at each terminal.
   pub readonly last_turn: Seconds,
+  pub readonly sharing: Sharing?,  // Without this, every blockage closes both tracks.
 }
   claim @tunnels.size >= 1 and @stops.size == @tunnels.size + 1
   claim @trains_before(@stops.size) <= @trains
@@ -114,6 +121,7 @@ pub fn Line.new(
   trains: Count,
   take stops: List<Stop>,
   take tunnels: List<Tunnel>,
+  sharing: Sharing? = none,
 ) -> Line {
   claim succeeds == could_run(interval, trains, old stops, old tunnels)
 
@@ -125,7 +133,7 @@ pub fn Line.new(
   spares = spare_trains(stops)
   if running + spares > trains { fail LineProblem.too_few_trains(running, spares) }
 
-  Line { name, interval, trains, stops, tunnels, first_turn, last_turn }
+  Line { name, interval, trains, stops, tunnels, first_turn, last_turn, sharing }
 }
 
 fn terminal_turn(terminal: Stop, from: Side, interval: Seconds) -> Seconds {

@@ -1,6 +1,8 @@
 // Reads a network file, and refuses one that doesn't describe a subway that could run.
 import unicode
-import ./network { Berths, Buses, Crossover, Line, LineProblem, Network, Stop, Tunnel, clock_text }
+import ./network {
+  Berths, Buses, Crossover, Line, LineProblem, Network, Sharing, Stop, Tunnel, clock_text,
+}
 import ./statement { Mistake, Statement }
 
 pub fn read(text: Str) -> Network {
@@ -52,6 +54,7 @@ fn Reader.read_line(edit self, heading: Statement, body: [Statement]) -> Line {
 
   interval = heading.time("every")
   trains = heading.count("trains", 1)
+  sharing = read_sharing(heading)
   var stops = List<Stop>(), tunnels = List<Tunnel>(), tunnel_rows = List<Statement>()
   for row in body {
     is_at_station = stops.size > tunnels.size
@@ -68,7 +71,7 @@ fn Reader.read_line(edit self, heading: Statement, body: [Statement]) -> Line {
     }
   }
 
-  line = Line.new(heading.name, interval, trains, stops, tunnels) catch problem {
+  line = Line.new(heading.name, interval, trains, stops, tunnels, sharing) catch problem {
     fail heading.mistake(describe(problem))
   }
 
@@ -76,6 +79,11 @@ fn Reader.read_line(edit self, heading: Statement, body: [Statement]) -> Line {
   for at, row in tunnel_rows { @check_own_track(row, line, at) }
 
   line
+}
+
+fn read_sharing(heading: Statement) -> Sharing? {
+  if not heading.has("single-track") and not heading.has("margin") { return none }
+  Sharing { longest_interval: heading.time("single-track"), margin: heading.time("margin") }
 }
 
 fn Reader.read_stop(edit self, row: Statement, earlier: [Stop]) -> Stop {

@@ -73,6 +73,16 @@ test "a line that couldn't run its normal service is refused" {
     == "5: the terminal Airport needs a crossover that can turn its trains"
 }
 
+test "a line has both of the options for working on one track, or neither" {
+  subway = read(riverton_text().replace("trains 17", "trains 17 single-track 12 margin 0:45"))
+  expect subway.lines[0].sharing == Sharing { longest_interval: 720, margin: 45 }
+  expect subway.lines[1].sharing is none
+  expect complaint("trains 17", "trains 17 single-track 12") == "5: line needs the option margin"
+  expect complaint("trains 17", "trains 17 margin 1") == "5: line needs the option single-track"
+  expect complaint("trains 17", "trains 17 single-track 12 margin 0")
+    .starts_with("5: margin has to")
+}
+
 test "a damaged file is read or refused, and never panics" (position: u16, new_byte: u8?) {
   var damaged = copy riverton_text().bytes
   at = Int(position) % damaged.size

@@ -1,6 +1,8 @@
 // Networks for the other tests to use.
 import random
-import ./network { Buses, Count, Crossover, Line, Network, Seconds, Side, Stop, Tunnel, clock_text }
+import ./network {
+  Buses, Count, Crossover, Line, Network, Seconds, Sharing, Side, Stop, Tunnel, clock_text,
+}
 import ./network_file
 
 pub const riverton_file: [u8] = embed "../examples/riverton.txt"
@@ -48,14 +50,21 @@ fn random_line(edit rng: random.Rng, name: Str) -> Line {
     tunnels.push(Tunnel { run: 30 + 10 * rng.below(30), bus: 60 + rng.below(600), section: power })
   }
 
+  sharing = random_sharing(edit rng)
+
   // Most lines get as few trains as they can have, so that there's no slack to hide a mistake.
   var trains: Count = if rng.below(4) == 0 { 40 } else { 1 }
   loop {
-    return Line.new(name, interval, trains, stops, tunnels) catch :too_few_trains(_, _) {
+    return Line.new(name, interval, trains, stops, tunnels, sharing) catch :too_few_trains(_, _) {
       trains += 1
       continue
     }
   }
+}
+
+fn random_sharing(edit rng: random.Rng) -> Sharing? {
+  if rng.below(2) == 0 { return none }
+  Sharing { longest_interval: 120 + 10 * rng.below(180), margin: 10 + 10 * rng.below(9) }
 }
 
 // Draws crossovers until one can turn the normal service, so a terminal may have useless ones too.
@@ -89,7 +98,13 @@ pub fn file_text(subway: Network) -> Text {
   var text = "network \"{subway.name}\"\n"
   text.add("buses every {clock_text(subway.buses.interval)} turn {clock_text(subway.buses.turn)}\n")
   for line in subway.lines {
-    text.add("line \"{line.name}\" every {clock_text(line.interval)} trains {line.trains}\n")
+    text.add("line \"{line.name}\" every {clock_text(line.interval)} trains {line.trains}")
+    if line.sharing is some(sharing) {
+      text.add(" single-track {clock_text(sharing.longest_interval)}")
+      text.add(" margin {clock_text(sharing.margin)}")
+    }
+
+    text.add("\n")
     for at, stop in line.stops {
       text.add(stop_rows(stop))
       tunnel = line.tunnels.get(at) else break

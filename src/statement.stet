@@ -8,7 +8,7 @@ pub data Mistake { row: Int, message: Text }
 pub table Keyword | has_name: Bool | options: Str {
   network         | true           | ""
   buses           | false          | "every turn"
-  line            | true           | "every trains"
+  line            | true           | "every trains single-track margin"
   station         | true           | "spares bus-stop"
   crossover       | false          | "turn berths side from"
   tunnel          | false          | "run bus power separate"
