@@ -59,6 +59,14 @@ pub fn Place.first_stop(self) -> Int {
   }
 }
 
+// The nearest stop on each side whose platforms are clear. At a terminal, one is off the line.
+pub fn Place.clear_stops(self) -> (Int, Int) {
+  match self {
+    :at(stop) => (stop - 1, stop + 1)
+    :between(first, last) => (first, last)
+  }
+}
+
 // The blocked line's tunnels from the first number up to the second are blocked.
 fn Place.tunnel_range(self, line: Line) -> (Int, Int) {
   match self {

@@ -11,6 +11,26 @@ pub fn riverton_text() -> Str { riverton_file.utf8() else panic("the example is 
 
 pub fn riverton() -> Network { network_file.read(riverton_text()) }
 
+// A line whose two directions may share one track.
+pub const five_stations: Str = """
+  network Tiny
+  buses every 5 turn 3
+  line Red every 4 trains 7 single-track 12 margin 1
+  station A
+  crossover turn 4
+  tunnel run 3 bus 6 power P1
+  station B
+  crossover turn 4
+  tunnel run 2 bus 5 power P2
+  station C
+  tunnel run 2 bus 5 power P2
+  station D
+  crossover turn 4
+  tunnel run 3 bus 6 power P3
+  station E
+  crossover turn 4
+  """
+
 pub fn numbers(from: Int, to: Int) -> List<Int> { List.filled_by(to - from, at => from + at) }
 
 // Some of these have to be quoted in a network file, escaped on a page or quoted in a CSV file.
