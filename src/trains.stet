@@ -4,7 +4,7 @@ import ./rules
 import ./timetable
 
 // An interval that's set by a shortage of trains is rounded up to this, to be easy to keep.
-const interval_step = 30
+pub const interval_step = 30
 
 pub data Turn { stop: Int, crossover: Crossover }
 
@@ -217,7 +217,7 @@ fn schedules(line: Line, firsts: [Turn], lasts: [Turn], available: Int) -> List<
   found
 }
 
-fn Service.turning_time(self) -> Int { @first.crossover.turn + @last.crossover.turn }
+pub fn Service.turning_time(self) -> Int { @first.crossover.turn + @last.crossover.turn }
 
 // No train can pass a blockage, so a piece of line has only its stations' spares and the trains
 // that are on it at the time. Those run one interval apart, so any part of their round trip is sure
