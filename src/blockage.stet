@@ -1,5 +1,5 @@
 // Everything that might be blocked, and the track that each blockage puts out of use.
-import ./network { Line, Network }
+import ./network { Line, Network, Track }
 import ./rules
 
 pub type Place =
@@ -9,7 +9,8 @@ pub type Place =
 // With the power off, every section that feeds a blocked tunnel is dead, on every line.
 pub type Power = on | off
 
-pub data Blockage { line: Int, place: Place, power: Power }
+// `only` is the one track that's blocked, or none if both are.
+pub data Blockage { line: Int, place: Place, power: Power, only: Track? = none }
 
 pub fn all(subway: Network) -> List<Blockage> {
   claim every blockage: Blockage {
@@ -24,13 +25,17 @@ pub fn all(subway: Network) -> List<Blockage> {
 
 fn on_line(number: Int, line: Line) -> List<Blockage> {
   claim every blockage: Blockage {
-    if blockage.line == number and rules.is_on(line, blockage.place) { result.has(blockage) }
+    if blockage.line == number and rules.can_happen(line, blockage) { result.has(blockage) }
   }
 
   line_places = places(line)
   with_power = line_places.map(place => Blockage { line: number, place, power: :on })
   without_power = line_places.map(place => Blockage { line: number, place, power: :off })
-  with_power + without_power
+  if line.sharing is none { return with_power + without_power }
+
+  to_first = with_power.map(blockage => Blockage { ..blockage, only: :to_first })
+  to_last = with_power.map(blockage => Blockage { ..blockage, only: :to_last })
+  with_power + without_power + to_first + to_last
 }
 
 // Every station of the line and every stretch between two of them, in order along the line.
@@ -91,7 +96,7 @@ pub fn Blockage.dead_sections(self, subway: Network) -> List<Text> {
   sections
 }
 
-// Says for each tunnel of one line whether trains may enter it.
+// Says for each tunnel of one line whether trains may enter it by both tracks.
 pub fn Blockage.open_tunnels(self, subway: Network, line: Int) -> List<Bool> {
   claim result == rules.usable_track(subway, self, line)
 

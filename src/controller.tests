@@ -4,9 +4,9 @@ import csv
 import server/scenarios { read_file }
 import ./blockage { Blockage, Place, Power }
 import ./model
-import ./model_messages { between }
+import ./model_messages { between, terminal }
 import ./model_pages { as_read, rows_as_read }
-import ./network { Line, Network }
+import ./network { Line, Network, Track }
 import ./plan { Plan }
 
 data Link { target: Text, label: Text }
@@ -25,7 +25,8 @@ pub fn look_up_every_blockage(subway: Network, folder: Str) {
       plan = model.answer(subway, blockage)
       edit visit = visits.get_or_insert(link.target, Visit { link, plan })
       expect visit.plan == plan and visit.link == link
-      place = place_words(line, blockage.place)
+      var place = place_words(line, blockage.place)
+      if blockage.only is some(track) { place.add(", only the track to {terminal(line, track)}") }
       visit.blockages.push("{line.name} | {place} | {power_words(subway, blockage)}")
     }
   }
@@ -40,16 +41,22 @@ pub fn look_up_every_blockage(subway: Network, folder: Str) {
   }
 }
 
+const power_off_note: Text = "With the power off, the plan under Power is switched off applies, even if only one track is blocked."
+
 fn links_to_plans(subway: Network, number: Int, line_page: Str) -> Map<Blockage, Link> {
   line = subway.lines[number]
   _ = row_reading(line_page, "Choose the station at the blockage's {line.stops[0].station} end:")
+  tracks: List<Track> = if line.sharing is none { [] } else { [:to_first, :to_last] }
+  track_headings = tracks.map(track => " | Only the track to {terminal(line, track)}").join("")
+  expect rows_as_read(line_page).has(power_off_note) == (line.sharing is not none)
+
   var links = Map<Blockage, Link>()
   for first, stop in line.stops {
     anchor = link_in(row_reading(line_page, stop.station)).target.trim_prefix("#")
     onward = line_page.cut_text("<h2 id='{anchor}'>").1 else panic("the link leads nowhere")
     rows = onward.cut_text("</table>").0.lines().filter(row => not as_read(row).is_empty())
     expect as_read(rows[0]) == "At or from {stop.station}"
-    expect as_read(rows[1]) == "Blocked | Power stays on | Power is switched off"
+    expect as_read(rows[1]) == "Blocked | Power stays on | Power is switched off{track_headings}"
     expect rows.size == 2 + line.stops.size - first
 
     for last in first..line.stops.size {
@@ -60,9 +67,16 @@ fn links_to_plans(subway: Network, number: Int, line_page: Str) -> Map<Blockage,
       cells = row.split_text("</td><td>").list()
       (on, off) = (link_in(cells[1]), link_in(cells[2]))
       dead = power_words(subway, without_power)
-      expect as_read(row) == "{place_words(line, place)} | {on.label} | {off.label} ({dead})"
+      var words = "{place_words(line, place)} | {on.label} | {off.label} ({dead})"
       links[with_power] = on
       links[without_power] = off
+      for at, track in tracks {
+        link = link_in(cells[3 + at])
+        words.add(" | {link.label}")
+        links[Blockage { ..with_power, only: track }] = link
+      }
+
+      expect as_read(row) == words
     }
   }
 

@@ -2,7 +2,7 @@
 import markup
 import ./blockage { Blockage, Place }
 import ./layout { Frame, grid }
-import ./network { Network }
+import ./network { Line, Network, Track }
 import ./plan_page
 import ./playbook { Playbook }
 
@@ -55,20 +55,23 @@ pub fn line_page(frame: Frame, book: Playbook, number: Int) -> Text {
   own_entries = book.entries.filter(entry => entry.blockage.line == number)
   plan_of = Map.of(own_entries, entry => (entry.blockage, entry.plan))
 
+  var headings: List<Text> = ["Blocked", "Power stays on", "Power is switched off"]
+  headings.extend(lone_tracks(line).map(track => "Only {layout.track_text(line, track)}"))
+
   var jumps = List<Html>(), tables = List<Html>()
   for places in blockage.places(line).chunks_by(place => place.first_stop()) {
     stop = places[0].first_stop()
     rows = places.map(place => place_row(book.subway, plan_of, number, place))
     jumps.push("<li><a href='#stop-{stop + 1}'>{line.station(stop)}</a></li>\n")
     tables.push("<h2 id='stop-{stop + 1}'>At or from {line.station(stop)}</h2>\n")
-    tables.push(grid(["Blocked", "Power stays on", "Power is switched off"], rows))
+    tables.push(grid(headings.map(heading => heading[..]), rows))
   }
 
   frame.page(
     "{line.name} line",
     """
       <p>A blockage <em>between</em> two stations leaves their own platforms clear. If a platform is blocked too, take the stretch to the next station beyond it, if there is one.</p>
-      <p>Choose the station at the blockage's {line.station(0)} end:</p>
+      {one_track_note(line)}<p>Choose the station at the blockage's {line.station(0)} end:</p>
       <ol>
       {jumps}</ol>
       {tables}
@@ -76,11 +79,33 @@ pub fn line_page(frame: Frame, book: Playbook, number: Int) -> Text {
   )
 }
 
+// The tracks that may be blocked alone, each of which has a column.
+fn lone_tracks(line: Line) -> List<Track> {
+  if line.sharing is none { [] } else { copy Track.all }
+}
+
+fn one_track_note(line: Line) -> Html {
+  if line.sharing is none { return "" }
+  """
+    <p>If only one track is blocked and the power stays on, use the column that names the <strong>blocked</strong> track. Where trains can't share the other, it leads to the plan for both tracks.</p>
+    <p>With the power off, the plan under <em>Power is switched off</em> applies, even if only one track is blocked.</p>
+
+    """
+}
+
 fn place_row(subway: Network, plan_of: Map<Blockage, Int>, line: Int, place: Place) -> Html {
   with_power = Blockage { line, place, power: :on }
   without_power = Blockage { line, place, power: :off }
-  on = layout.plan_link(plan_of.get(with_power) else panic("every blockage has a plan"))
-  off = layout.plan_link(plan_of.get(without_power) else panic("every blockage has a plan"))
+  (on, off) = (link_for(plan_of, with_power), link_for(plan_of, without_power))
   name = layout.place_text(subway.lines[line], place)
-  "<tr><td>{name}</td><td>{on}</td><td>{off} ({layout.power_text(subway, without_power)})</td></tr>\n"
+  var lone = List<Html>()
+  for track in lone_tracks(subway.lines[line]) {
+    lone.push("<td>{link_for(plan_of, Blockage { ..with_power, only: track })}</td>")
+  }
+
+  "<tr><td>{name}</td><td>{on}</td><td>{off} ({layout.power_text(subway, without_power)})</td>{lone}</tr>\n"
+}
+
+fn link_for(plan_of: Map<Blockage, Int>, blocked: Blockage) -> Html {
+  layout.plan_link(plan_of.get(blocked) else panic("every blockage has a plan"))
 }

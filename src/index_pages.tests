@@ -32,6 +32,14 @@ test "each power section is listed once, with just the track that it feeds" (see
   expect rows.filter(row => not row.is_empty()) == expected
 }
 
+fn column_of(blocked: Blockage) -> Int {
+  match blocked.only {
+    none => if blocked.power == :on { 2 } else { 3 }
+    some(:to_first) => 4
+    some(:to_last) => 5
+  }
+}
+
 test "a line's page leads from each blockage to its plan" (seed: u32) {
   book = Playbook(random_network(seed))
   for number, line in book.subway.lines {
@@ -40,11 +48,11 @@ test "a line's page leads from each blockage to its plan" (seed: u32) {
       .filter(row => row.starts_with("<tr>"))
       .map(row => Text(row))
     entries = book.entries.filter(entry => entry.blockage.line == number)
-    expect 2 * rows.size == entries.size
+    expect (if line.sharing is none { 2 } else { 4 }) * rows.size == entries.size
     for entry in entries {
       start: Html = "<tr><td>{layout.place_text(line, entry.blockage.place)}</td>"
       row = rows.first_where(row => row.starts_with(start.text())) else panic("it has no row")
-      cell = row.split_text("<td>").list()[if entry.blockage.power == :on { 2 } else { 3 }]
+      cell = row.split_text("<td>").list()[column_of(entry.blockage)]
       expect cell.contains("/plan-{entry.plan + 1}.html'>Plan {entry.plan + 1}<")
     }
   }

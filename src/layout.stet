@@ -1,7 +1,7 @@
 // What all of a playbook's pages have in common: their file names, their frame and their words.
 import markup
 import ./blockage { Blockage, Place }
-import ./network { Line, Network }
+import ./network { Line, Network, Track }
 import ./notices
 
 const style: Html = embed "style.html"
@@ -67,6 +67,8 @@ pub fn place_text(line: Line, place: Place) -> Text {
     :between(first, last) => notices.between(line, first, last)
   }
 }
+
+pub fn track_text(line: Line, track: Track) -> Text { "the track to {line.destination(track)}" }
 
 pub fn power_text(subway: Network, blockage: Blockage) -> Text {
   if blockage.power == :on { "on" } else { "off in {blockage.dead_sections(subway).join(", ")}" }

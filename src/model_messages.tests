@@ -1,7 +1,7 @@
 // A slow model of what passengers are told. It works out one station at a time, from the plan's
 // services and routes, and calls none of the code that writes the messages.
 import ./model { stretches }
-import ./network { Line, Network }
+import ./network { Line, Network, Track }
 import ./plan { LinePlan, Plan, Status }
 import ./samples { numbers }
 
@@ -17,6 +17,13 @@ pub fn stations(subway: Network) -> List<Text> {
 
 pub fn between(line: Line, from: Int, to: Int) -> Text {
   "between {line.stops[from].station} and {line.stops[to].station}"
+}
+
+pub fn terminal(line: Line, track: Track) -> Text {
+  match track {
+    :to_first => line.stops[0].station
+    :to_last => line.stops[line.stops.size - 1].station
+  }
 }
 
 // Says where the line has no trains, or returns none if they run all along it.

@@ -10,6 +10,9 @@ pub type Berths = Int where 1 <= it <= max_count
 // A side of a station, in the order that its line lists the stations.
 pub type Side = before | after
 
+// One of a line's two tracks, by the terminal that its trains normally run to.
+pub type Track = to_first | to_last
+
 pub data Crossover {
   turn: Seconds,       // From a train's arrival to its departure the other way.
   berths: Berths = 1,  // How many trains can be turning at once.
@@ -151,6 +154,10 @@ fn terminal_turn(terminal: Stop, from: Side, interval: Seconds) -> Seconds {
 }
 
 pub fn Line.station(self, stop: Int) -> Str { @stops[stop].station }
+
+pub fn Line.destination(self, track: Track) -> Str {
+  @station(if track == :to_first { 0 } else { @tunnels.size })
+}
 
 // How replacement buses run, wherever they're needed.
 pub data Buses { interval: Seconds, turn: Seconds }

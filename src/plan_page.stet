@@ -140,7 +140,8 @@ fn station_table(stations: [Notice]) -> Html {
 
 fn blockage_row(subway: Network, blockage: Blockage) -> Html {
   line = subway.lines[blockage.line]
-  place = layout.place_text(line, blockage.place)
+  var place = layout.place_text(line, blockage.place)
+  if blockage.only is some(track) { place.add(", only {layout.track_text(line, track)}") }
   "<tr><td>{line.name}</td><td>{place}</td><td>{layout.power_text(subway, blockage)}</td></tr>\n"
 }
 

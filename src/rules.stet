@@ -13,8 +13,14 @@ pub spec fn is_on(line: Line, place: Place) -> Bool {
   }
 }
 
+// One track alone may be blocked if the line can share the other, and the power stays on.
+pub spec fn can_happen(line: Line, blockage: Blockage) -> Bool {
+  is_on(line, blockage.place)
+    and (blockage.only is none or (line.sharing is not none and blockage.power == :on))
+}
+
 pub spec fn is_possible(subway: Network, blockage: Blockage) -> Bool {
-  subway.lines.get(blockage.line) is some(line) and is_on(line, blockage.place)
+  subway.lines.get(blockage.line) is some(line) and can_happen(line, blockage)
 }
 
 pub spec fn is_blocked(blockage: Blockage, line: Int, tunnel: Int) -> Bool {
