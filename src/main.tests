@@ -33,9 +33,9 @@ fn refusal(exit_code: u8, message: Str) -> CommandResult {
 test "it writes an index, and a page and messages for each plan" with scenarios {
   with_tool(() => {
     expect run_command("riverton out")
-      == CommandResult { stdout: "Wrote 36 plans for 178 blockages to out (edition 027f7e84).\n" }
+      == CommandResult { stdout: "Wrote 36 plans for 178 blockages to out (edition 48a92ddd).\n" }
     for name in ["index.html", "line-3.html", "plan-36.html"] {
-      expect read_file("out/{name}") is some(page) and page.contains("Edition 027f7e84")
+      expect read_file("out/{name}") is some(page) and page.contains("Edition 48a92ddd")
     }
 
     expect read_file("out/messages-1.csv") is some(rows) and rows.lines().size == 19

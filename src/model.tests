@@ -2,6 +2,7 @@
 // and calls none of the planning code.
 import ./blockage { Blockage }
 import ./buses { Route }
+import ./model_one_track
 import ./network { Crossover, Line, Network, Side }
 import ./plan { LinePlan, Plan }
 import ./playbook { Playbook }
@@ -23,7 +24,7 @@ fn is_usable(subway: Network, blockage: Blockage, line: Int, tunnel: Int) -> Boo
   blockage.power == :on or blocked.all(at => tunnels[at].section != section)
 }
 
-fn crossovers_for(line: Line, usable: [Bool], stop: Int, from: Side) -> List<Crossover> {
+pub fn crossovers_for(line: Line, usable: [Bool], stop: Int, from: Side) -> List<Crossover> {
   line.stops[stop].crossovers.filter(crossover => {
     (crossover.from else from) == from
       and (crossover.side != :before or usable[stop - 1])
@@ -72,7 +73,7 @@ fn pieces(line: Line, usable: [Bool]) -> List<(Int, Int)> {
   possible.filter(((first, last)) => possible.count(((a, b)) => a <= first and last <= b) == 1)
 }
 
-fn shortest_spacing(crossover: Crossover) -> Int {
+pub fn shortest_spacing(crossover: Crossover) -> Int {
   var spacing = 1
   while spacing * crossover.berths < crossover.turn { spacing += 1 }
   spacing
@@ -89,6 +90,10 @@ fn service_on(line: Line, usable: [Bool], from: Int, to: Int) -> Service {
     }
   }
 
+  best_of(choices)
+}
+
+pub fn best_of(choices: [Service]) -> Service {
   quickest_first =
     choices.sorted_by(choice => choice.first.crossover.turn + choice.last.crossover.turn)
   quickest_first.sorted_by(choice => choice.interval)[0]
@@ -129,6 +134,11 @@ pub fn answer(subway: Network, blockage: Blockage) -> Plan {
   var lines = List<LinePlan>()
   for number, line in subway.lines {
     usable = numbers(0, line.tunnels.size).map(at => is_usable(subway, blockage, number, at))
+    if number == blockage.line and model_one_track.answer(line, blockage, usable) is some(shared) {
+      lines.push(shared)
+      continue
+    }
+
     services = pieces(line, usable).map(((from, to)) => service_on(line, usable, from, to))
     bridged = stretches(line, tunnel => has_buses(line, services, tunnel))
     lines.push(LinePlan { services, routes: bridged.map(((first, last)) => Route { first, last }) })
@@ -189,7 +199,7 @@ test "every blockage's plan is the model's" (seed: u32) {
 // A kind of plan that the made-up networks never have is one that the model never checks.
 test "the made-up networks have the plans that are easiest to get wrong" {
   var seen = Set<Text>()
-  for seed in 0..30 {
+  for seed in 0..100 {
     book = Playbook(random_network(u32(seed)))
     for each_plan in book.plans {
       for number, line in book.subway.lines { seen.extend(oddities(line, each_plan.lines[number])) }
@@ -200,6 +210,9 @@ test "the made-up networks have the plans that are easiest to get wrong" {
     "a bus that skips a station",
     "a gap with no buses",
     "a piece that's cut off at both ends",
+    "a single track that ends in a tunnel",
+    "a single track that's short of trains",
+    "a single track with a spare inside",
     "a terminal's crossover in the tunnel",
     "a turn beyond the platform",
     "a turn short of the platform",
@@ -217,6 +230,10 @@ fn oddities(line: Line, plan: LinePlan) -> List<Text> {
     route => line.stops[route.first..route.last].any(stop => not stop.has_bus_stop)
   ) {
     found.push("a bus that skips a station")
+  }
+
+  if plan.one_track is some(single) {
+    found.extend(model_one_track.oddities(line, single, plan.services[0]))
   }
 
   for service in plan.services {

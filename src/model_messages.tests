@@ -64,6 +64,19 @@ pub fn message(subway: Network, plan: Plan, station: Str) -> Text {
   for number, line in subway.lines {
     line_plan = plan.lines[number]
     here = line.stops.find_where(stop => stop.station == station)
+    if line_plan.one_track is some(single) {
+      (from, to) = (single.stretch.first, single.stretch.last)
+      how_often = about_every(line_plan.services[0].interval)
+      news = "{line.name} line trains run {how_often}, on one track {between(line, from, to)}."
+      if here is none { other_lines.push(news) } else { own_lines.push(news) }
+      if here is some(stop) and numbers(from + 1, to).has(stop) {
+        platform = "the platform for trains to {terminal(line, single.open)}"
+        own_lines.push("{line.name} line trains in both directions use {platform}.")
+      }
+
+      continue
+    }
+
     gaps = where_no_trains(line, line_plan) else {
       if here is not none { own_lines.push("The {line.name} line is running normally.") }
       continue

@@ -1,10 +1,11 @@
 // A slow model of what a controller reads on a plan's page, a row at a time, with | between a
 // table's cells. It calls none of the code that writes the pages.
 import html
-import ./model_messages { between, where_no_trains }
-import ./network { Buses, Line, Network }
+import ./model_messages { between, terminal, where_no_trains }
+import ./network { Buses, Crossover, Line, Network }
 import ./plan { LinePlan, Plan, Status }
 import ./samples { numbers }
+import ./single_track { SingleTrack }
 import ./trains { Turn }
 
 // Drops the markup from one row of HTML.
@@ -22,6 +23,11 @@ pub fn rows_as_read(page: Str) -> List<Text> {
 pub fn summary(subway: Network, plan: Plan) -> Text {
   sentences = numbers(0, subway.lines.size).filter_map(number => {
     line = subway.lines[number]
+    if plan.lines[number].one_track is some(single) {
+      ends = between(line, single.stretch.first, single.stretch.last)
+      return "{line.name} line: one track {ends}, using the track to {terminal(line, single.open)}."
+    }
+
     where_no_trains(line, plan.lines[number]).map(gaps => "{line.name} line: no trains {gaps}.")
   })
 
@@ -33,6 +39,12 @@ pub fn service_rows(subway: Network, plan: Plan) -> List<Text> {
   var rows = List<Text>(), normal = List<Text>()
   for number, line in subway.lines {
     line_plan = plan.lines[number]
+    if line_plan.one_track is some(single) {
+      rows.push("{line.name} line")
+      rows.extend(train_rows(line, line_plan) + one_track_rows(line, single))
+      continue
+    }
+
     if where_no_trains(line, line_plan) is none {
       normal.push(line.name)
       continue
@@ -54,7 +66,9 @@ fn train_rows(line: Line, plan: LinePlan) -> List<Text> {
   var rows: List<Text> = ["Trains run | Every (min:sec) | Trains | Reverse at"], total = 0
   for service in plan.services {
     (first, last) = (service.first, service.last)
-    stops = numbers(first.stop, last.stop + 1).map(at => line.stops[at])
+    inside = plan.one_track.map(single => numbers(single.stretch.first + 1, single.stretch.last))
+    outside = numbers(first.stop, last.stop + 1).filter(at => inside?.has(at) != true)
+    stops = outside.map(at => line.stops[at])
     spares = stops.filter(stop => stop.spares != 0).map(stop => "{stop.spares} at {stop.station}")
     note: Text = if spares.is_empty() { "" } else { " (spares: {spares.join(", ")})" }
     ends = between(line, first.stop, last.stop)
@@ -67,16 +81,37 @@ fn train_rows(line: Line, plan: LinePlan) -> List<Text> {
   rows
 }
 
-// A crossover's side is named by the station at the other end of the tunnel that it lies in.
+fn one_track_rows(line: Line, single: SingleTrack) -> List<Text> {
+  stretch = single.stretch
+  ends = between(line, stretch.first, stretch.last)
+  crossings = [stretch.first_crossing, stretch.last_crossing].map(
+    crossing => crossover_words(line, crossing.stop, crossing.crossover)
+  )
+  margin = clock(line.sharing?.margin else panic("the line can share a track"))
+  [
+    "One track | Open track | Margin (min:sec) | Change tracks at",
+    "{ends} | the track to {terminal(line, single.open)} | {margin} | {crossings.join("; ")}",
+    "The two directions enter the single track in turn, half an interval apart. "
+      + "A train that's early waits for its direction's next turn. "
+      + "After a train leaves it, none may enter the other way for {margin}.",
+    "No buses are needed.",
+  ]
+}
+
 fn turn_words(line: Line, turn: Turn) -> Text {
+  "{crossover_words(line, turn.stop, turn.crossover)}, {clock(turn.crossover.turn)} to turn"
+}
+
+// A crossover's side is named by the station at the other end of the tunnel that it lies in.
+fn crossover_words(line: Line, stop: Int, crossover: Crossover) -> Text {
   var place = "in the station"
-  if turn.crossover.side is some(side) {
-    tunnel = if side == :before { turn.stop - 1 } else { turn.stop }
-    [other] = [tunnel, tunnel + 1].filter(at => at != turn.stop) else panic("it has two ends")
+  if crossover.side is some(side) {
+    tunnel = if side == :before { stop - 1 } else { stop }
+    [other] = [tunnel, tunnel + 1].filter(at => at != stop) else panic("it has two ends")
     place = "on the {line.stops[other].station} side"
   }
 
-  "{line.stops[turn.stop].station}: crossover {place}, {clock(turn.crossover.turn)} to turn"
+  "{line.stops[stop].station}: crossover {place}"
 }
 
 fn bus_rows(line: Line, plan: LinePlan, buses: Buses) -> List<Text> {

@@ -13,6 +13,10 @@ pub type Side = before | after
 // One of a line's two tracks, by the terminal that its trains normally run to.
 pub type Track = to_first | to_last
 
+pub fn Track.other(self) -> Track {
+  if self == :to_first { :to_last } else { :to_first }
+}
+
 pub data Crossover {
   turn: Seconds,       // From a train's arrival to its departure the other way.
   berths: Berths = 1,  // How many trains can be turning at once.

@@ -87,20 +87,27 @@ fn line_stations_with(line: Line, plan: LinePlan, status: Status) -> Set<Text> {
   stations
 }
 
-// A station hears all about its own lines, and then only where other lines have no trains.
+// A station hears all about its own lines, and then only where other lines have no trains or one
+// track.
 fn advice_by_station(subway: Network, plan: Plan) -> Map<Text, Text> {
   var advice = Map<Text, Text>()
   for number, line in subway.lines {
     line_plan = plan.lines[number]
-    news = gap_news(line, line_plan) + bus_news(line, line_plan, subway.buses.interval)
+    news = line_news(line, line_plan) + bus_news(line, line_plan, subway.buses.interval)
     for at, stop in line.stops {
-      advice.get_or_insert(stop.station, "").add(platform_news(line, line_plan, at) + news)
+      advice.get_or_insert(stop.station, "").add(
+        if line_plan.one_track is none {
+          platform_news(line, line_plan, at) + news
+        } else {
+          news + shared_platform_news(line, line_plan, at)
+        }
+      )
     }
   }
 
   for number, line in subway.lines {
     if plan.lines[number].is_normal(line) { continue }
-    news = gap_news(line, plan.lines[number])
+    news = line_news(line, plan.lines[number])
     own_stations = Set.of(line.stops.map(stop => stop.station))
     for station in advice.keys() {
       if not own_stations.has(station) { advice.get_or_insert(station, "").add(news) }
@@ -120,6 +127,11 @@ fn platform_news(line: Line, plan: LinePlan, stop: Int) -> Text {
 
   if plan.status(line, stop) == :bus { return " For the {line.name} line, take the bus from here." }
   " The {line.name} line doesn't serve this station.{nearest_news(line, plan, stop)}"
+}
+
+fn shared_platform_news(line: Line, plan: LinePlan, stop: Int) -> Text {
+  track = plan.shared_platform(stop) else return ""
+  " {line.name} line trains in both directions use the platform for trains to {line.destination(track)}."
 }
 
 fn nearest_news(line: Line, plan: LinePlan, stop: Int) -> Text {
@@ -155,6 +167,13 @@ fn served_after(line: Line, plan: LinePlan, stop: Int) -> Int? {
   }
 
   none
+}
+
+// What every station in the network hears of this line.
+fn line_news(line: Line, plan: LinePlan) -> Text {
+  single = plan.one_track else return gap_news(line, plan)
+  stretch = between(line, single.stretch.first, single.stretch.last)
+  " {line.name} line trains run {how_often(plan.services[0].interval)}, on one track {stretch}."
 }
 
 fn gap_news(line: Line, plan: LinePlan) -> Text {

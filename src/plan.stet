@@ -1,11 +1,12 @@
 // The answer to a blockage: what runs on each line.
 import ./blockage { Blockage }
 import ./buses { Route }
-import ./network { Line, Network }
+import ./network { Line, Network, Track }
 import ./rules
+import ./single_track { SingleTrack }
 import ./trains { Service }
 
-pub data LinePlan { services: List<Service>, routes: List<Route> }
+pub data LinePlan { services: List<Service>, routes: List<Route>, one_track: SingleTrack? = none }
 
 // It doesn't say what's blocked, so that blockages with the same answer have equal plans.
 pub data Plan { lines: List<LinePlan> }
@@ -14,12 +15,20 @@ pub fn respond(subway: Network, blockage: Blockage) -> Plan {
   claim rules.is_sound_plan(subway, blockage, result)
 
   var lines = List<LinePlan>()
-  for number, line in subway.lines {
-    services = trains.services(line, blockage.open_tunnels(subway, number))
-    lines.push(LinePlan { services, routes: buses.routes(line, services) })
-  }
+  for number in 0..subway.lines.size { lines.push(line_plan(subway, blockage, number)) }
 
   Plan { lines }
+}
+
+fn line_plan(subway: Network, blockage: Blockage, number: Int) -> LinePlan {
+  line = subway.lines[number]
+  open = blockage.open_tunnels(subway, number)
+  if number == blockage.line and single_track.past(line, blockage, open) is some((track, service)) {
+    return LinePlan { services: [service], routes: [], one_track: track }
+  }
+
+  services = trains.services(line, open)
+  LinePlan { services, routes: buses.routes(line, services) }
 }
 
 pub type Status = train | bus | closed
@@ -51,7 +60,15 @@ pub fn LinePlan.gaps(self, line: Line) -> List<(Int, Int)> {
   gaps
 }
 
-pub fn LinePlan.is_normal(self, line: Line) -> Bool { @gaps(line).is_empty() }
+pub fn LinePlan.is_normal(self, line: Line) -> Bool {
+  @one_track is none and @gaps(line).is_empty()
+}
+
+// The platform that both directions use at this stop, or none if each has its own as usual.
+pub fn LinePlan.shared_platform(self, stop: Int) -> Track? {
+  single = try @one_track
+  if single.stretch.first < stop < single.stretch.last { single.open } else { none }
+}
 
 // Nobody is told that a line is running normally when it has lost track, or the other way around.
 pub proof fn normal_means_untouched(line: Line, open: [Bool], plan: LinePlan) {

@@ -4,10 +4,11 @@ import markup
 import ./blockage { Blockage }
 import ./buses { Route }
 import ./layout { Frame, grid }
-import ./network { Buses, Line, Network, clock_text }
+import ./network { Buses, Crossover, Line, Network, clock_text }
 import ./notices { Notice }
 import ./plan { LinePlan, Plan, Status }
 import ./rules
+import ./single_track { SingleTrack }
 import ./trains { Service, Turn }
 
 pub fn page(
@@ -53,6 +54,12 @@ pub fn summary(subway: Network, plan: Plan) -> Text {
     if not gaps.is_empty() {
       sentences.push("{line.name} line: no trains {gaps.join(" or ")}.")
     }
+
+    if plan.lines[at].one_track is some(single) {
+      stretch = notices.between(line, single.stretch.first, single.stretch.last)
+      open = layout.track_text(line, single.open)
+      sentences.push("{line.name} line: one track {stretch}, using {open}.")
+    }
   }
 
   sentences.join(" ")
@@ -61,12 +68,16 @@ pub fn summary(subway: Network, plan: Plan) -> Text {
 fn line_section(line: Line, plan: LinePlan, buses: Buses) -> Html {
   train_table = grid(
     ["Trains run", "Every (min:sec)", "Trains", "Reverse at"],
-    plan.services.map(service => service_row(line, service)),
+    plan.services.map(service => service_row(line, plan, service)),
   )
   train_part: Html = if plan.services.is_empty() {
     "<p>No trains can run.</p>\n"
   } else {
     "{train_table}<p>This takes {plan.trains_needed()} of the line's {line.trains} trains. Hold the others.</p>\n"
+  }
+
+  if plan.one_track is some(single) {
+    return "<h2>{line.name} line</h2>\n{train_part}{one_track_part(line, single)}"
   }
 
   bus_part: Html = if plan.routes.is_empty() {
@@ -81,13 +92,34 @@ fn line_section(line: Line, plan: LinePlan, buses: Buses) -> Html {
   "<h2>{line.name} line</h2>\n{train_part}{bus_part}"
 }
 
-fn service_row(line: Line, service: Service) -> Html {
+fn one_track_part(line: Line, single: SingleTrack) -> Html {
+  stretch = single.stretch
+  first = crossover_text(line, stretch.first_crossing.stop, stretch.first_crossing.crossover)
+  last = crossover_text(line, stretch.last_crossing.stop, stretch.last_crossing.crossover)
+  margin = clock_text(single.margin)
+  row: Html = """
+    <tr><td>{notices.between(line, stretch.first, stretch.last)}</td><td>{layout.track_text(line, single.open)}</td><td>{margin}</td><td>{first}<br>{last}</td></tr>
+
+    """
+
+  """
+    {grid(["One track", "Open track", "Margin (min:sec)", "Change tracks at"], [row])}<p>The two directions enter the single track in turn, half an interval apart. A train that's early waits for its direction's next turn. After a train leaves it, none may enter the other way for {margin}.</p>
+    <p>No buses are needed.</p>
+
+    """
+}
+
+fn service_row(line: Line, plan: LinePlan, service: Service) -> Html {
   (first, last) = (service.first, service.last)
-  spares = line.stops[first.stop..last.stop + 1].filter(stop => stop.spares > 0)
-  var count = "{service.trains}"
-  if not spares.is_empty() {
-    count.add(" (spares: {spares.map(stop => "{stop.spares} at {stop.station}").join(", ")})")
+  var spares = List<Text>(), count = "{service.trains}"
+  for at in first.stop..last.stop + 1 {
+    stop = line.stops[at]
+    if stop.spares > 0 and plan.shared_platform(at) is none {
+      spares.push("{stop.spares} at {stop.station}")
+    }
   }
+
+  if not spares.is_empty() { count.add(" (spares: {spares.join(", ")})") }
 
   """
     <tr><td>{notices.between(line, first.stop, last.stop)}</td><td>{clock_text(service.interval)}</td><td>{count}</td><td>{turn_text(line, first)}<br>{turn_text(line, last)}</td></tr>
@@ -96,13 +128,17 @@ fn service_row(line: Line, service: Service) -> Html {
 }
 
 fn turn_text(line: Line, turn: Turn) -> Text {
-  crossover = match turn.crossover.side {
+  "{crossover_text(line, turn.stop, turn.crossover)}, {clock_text(turn.crossover.turn)} to turn"
+}
+
+fn crossover_text(line: Line, stop: Int, crossover: Crossover) -> Text {
+  place = match crossover.side {
     none => "in the station"
-    some(:before) => "on the {line.station(turn.stop - 1)} side"
-    some(:after) => "on the {line.station(turn.stop + 1)} side"
+    some(:before) => "on the {line.station(stop - 1)} side"
+    some(:after) => "on the {line.station(stop + 1)} side"
   }
 
-  "{line.station(turn.stop)}: crossover {crossover}, {clock_text(turn.crossover.turn)} to turn"
+  "{line.station(stop)}: crossover {place}"
 }
 
 fn route_row(line: Line, route: Route, buses: Buses) -> Html {

@@ -47,7 +47,11 @@ pub fn random_network(seed: u32) -> Network {
 
 fn random_line(edit rng: random.Rng, name: Str) -> Line {
   size = 2 + rng.below(9)
-  interval: Seconds = 50 + 10 * rng.below(27)
+  sharing = random_sharing(edit rng)
+
+  // One track is mostly short of trains where normal service is sparse, and so has few to give it.
+  is_sparse = sharing is not none and rng.below(2) == 0
+  interval: Seconds = 50 + 10 * rng.below(if is_sparse { 90 } else { 27 })
   bus_stop_chance = if rng.below(4) == 0 { 0.3 } else { 0.75 }
   var stops = List<Stop>(), tunnels = List<Tunnel>(), section = 0
   for at in 0..size {
@@ -69,8 +73,6 @@ fn random_line(edit rng: random.Rng, name: Str) -> Line {
     power = if rng.below(5) == 0 { "Shared {rng.below(2)}" } else { "{name} {section}" }
     tunnels.push(Tunnel { run: 30 + 10 * rng.below(30), bus: 60 + rng.below(600), section: power })
   }
-
-  sharing = random_sharing(edit rng)
 
   // Most lines get as few trains as they can have, so that there's no slack to hide a mistake.
   var trains: Count = if rng.below(4) == 0 { 40 } else { 1 }

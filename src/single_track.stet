@@ -1,6 +1,6 @@
 // Keeps a line running past a blockage of one track, with both directions sharing the other.
-import ./blockage { Place }
-import ./network { Crossover, Line, Sharing, Side, running_time, spare_trains }
+import ./blockage { Blockage, Place }
+import ./network { Crossover, Line, Sharing, Side, Track, running_time, spare_trains }
 import ./trains { Service, Turn, interval_step }
 
 // A crossover where trains change tracks, and the stop that it's listed under.
@@ -18,12 +18,22 @@ fn Crossing.last_stop(self) -> Int {
 // The part of a line that has one track. The stops at its two ends are outside it, and have both.
 pub data Stretch { first: Int, last: Int, first_crossing: Crossing, last_crossing: Crossing }
 
-pub fn Stretch.has_inside(self, stop: Int) -> Bool { @first < stop < @last }
-
 fn Stretch.time(self, line: Line) -> Int { running_time(line.tunnels[@first..@last]) }
 
+// Along the stretch, both directions use the `open` track.
+pub data SingleTrack { stretch: Stretch, open: Track, margin: Int }
+
+// Returns how trains pass a blockage on this line, or none if it has to close both tracks.
+pub fn past(line: Line, blocked: Blockage, clear: [Bool]) -> (SingleTrack, Service)? {
+  if blocked.power == :off { return none }
+  (closed, sharing) = (try blocked.only, try line.sharing)
+  stretch = try shortest_stretch(line, blocked.place)
+  service = try through_service(line, sharing, clear, stretch)
+  (SingleTrack { stretch, open: closed.other(), margin: sharing.margin }, service)
+}
+
 // Of crossovers that give the same stretch, it takes the one that's listed first.
-pub fn shortest_stretch(line: Line, place: Place) -> Stretch? {
+fn shortest_stretch(line: Line, place: Place) -> Stretch? {
   (before, after) = place.clear_stops()
   usable = crossings(line)
   earlier = usable.filter(crossing => crossing.last_stop() <= before)
@@ -50,7 +60,7 @@ fn crossings(line: Line) -> List<Crossing> {
 
 // Returns the best service from terminal to terminal, or none if none is within the line's limit.
 // `clear` says for each tunnel whether both its tracks are.
-pub fn through_service(line: Line, sharing: Sharing, clear: [Bool], stretch: Stretch) -> Service? {
+fn through_service(line: Line, sharing: Sharing, clear: [Bool], stretch: Stretch) -> Service? {
   lasts = terminal_turns(line, clear, :before)
   var choices = List<Service>()
   for first in terminal_turns(line, clear, :after) {

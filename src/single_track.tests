@@ -1,4 +1,3 @@
-import ./blockage { Blockage }
 import ./network { clock_text }
 import ./network_file
 import ./samples { five_stations }
