@@ -1,7 +1,8 @@
 import ./blockage { Blockage, Place, Power }
 import ./model_messages
+import ./network_file
 import ./playbook { Playbook }
-import ./samples { random_network, riverton }
+import ./samples { random_network, riverton, riverton_text }
 
 fn heard_at(station: Str, place: Place, power: Power) -> Text {
   subway = riverton()
@@ -41,6 +42,20 @@ test "a station on another line only hears where the trains have stopped" {
   expect heard_at("Zoo", :at(4), :on)
     == "train: Trains are running from this station. The Green line is running normally. "
       + "There are no Red line trains between Fairground and Riverside."
+}
+
+test "every station hears of a single track, and those inside it hear which platform to use" {
+  text = riverton_text().replace("trains 17", "trains 17 single-track 30 margin 1")
+  subway = network_file.read(text)
+  blocked = Blockage { line: 0, place: :at(4), power: :on, only: :to_last }
+  heard = Map.of(for_plan(subway, plan.respond(subway, blocked)), one => (one.station, one.advice))
+  news = " Red line trains run about every 27 minutes, on one track between Cargo Village and University."
+  platform = " Red line trains in both directions use the platform for trains to Airport."
+  expect heard.get("Cargo Village") == news
+  expect heard.get("Fairground") == news + platform
+  expect heard.get("Central") == news + platform + " The Blue line is running normally."
+  expect heard.get("University") == news + " The Green line is running normally."
+  expect heard.get("Harbor") == " The Blue line is running normally." + news
 }
 
 test "every station's whole message is the model's, in every plan" (seed: u32) {
