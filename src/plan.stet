@@ -21,6 +21,8 @@ pub fn respond(subway: Network, blockage: Blockage) -> Plan {
 }
 
 fn line_plan(subway: Network, blockage: Blockage, number: Int) -> LinePlan {
+  claim rules.is_sound_line_plan(subway, blockage, number, result)
+
   line = subway.lines[number]
   open = blockage.open_tunnels(subway, number)
   if number == blockage.line and single_track.past(line, blockage, open) is some((track, service)) {
@@ -71,13 +73,20 @@ pub fn LinePlan.shared_platform(self, stop: Int) -> Track? {
 }
 
 // Nobody is told that a line is running normally when it has lost track, or the other way around.
-pub proof fn normal_means_untouched(line: Line, open: [Bool], plan: LinePlan) {
-  require open.size == line.tunnels.size
-  require rules.are_sound_services(line, open, plan.services)
-  require rules.are_full_services(line, open, plan.services)
-  claim plan.is_normal(line) == not open.has(false)
+pub proof fn normal_means_untouched(
+  subway: Network,
+  blockage: Blockage,
+  number: Int,
+  plan: LinePlan,
+) {
+  require 0 <= number < subway.lines.size
+  require rules.is_sound_line_plan(subway, blockage, number, plan)
+  claim plan.is_normal(subway.lines[number])
+    == not rules.usable_track(subway, blockage, number).has(false)
 
-  if plan.gaps(line).first() is some(gap) {
+  if plan.one_track is not none {
+    prove not rules.usable_track(subway, blockage, number)[blockage.place.first_stop()]
+  } else if plan.gaps(subway.lines[number]).first() is some(gap) {
     prove not rules.runs_through(plan.services, gap.0, gap.0 + 1)
   }
 }

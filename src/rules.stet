@@ -4,6 +4,7 @@ import ./blockage { Blockage, Place }
 import ./buses { Route }
 import ./network { Crossover, Line, Network, Side }
 import ./plan { LinePlan, Plan, Status }
+import ./single_track_rules
 import ./trains { Service, Turn }
 
 pub spec fn is_on(line: Line, place: Place) -> Bool {
@@ -227,9 +228,17 @@ pub spec fn is_sound_line_plan(
 ) -> Bool {
   line = subway.lines.get(number) else return false
   open = usable_track(subway, blockage, number)
+  if plan.one_track is some(single) {
+    return number == blockage.line
+      and plan.routes.size == 0
+      and plan.services.size == 1
+      and single_track_rules.is_sound(line, blockage, open, single, plan.services[0])
+  }
+
   are_sound_services(line, open, plan.services)
     and are_full_services(line, open, plan.services)
     and bridges_every_gap(line, plan.services, plan.routes)
+    and (number != blockage.line or single_track_rules.closes_both(line, blockage, open))
 }
 
 pub spec fn is_sound_plan(subway: Network, blockage: Blockage, plan: Plan) -> Bool {

@@ -1,6 +1,8 @@
 // Keeps a line running past a blockage of one track, with both directions sharing the other.
 import ./blockage { Blockage, Place }
 import ./network { Crossover, Line, Sharing, Side, Track, running_time, spare_trains }
+import ./rules
+import ./single_track_rules as terms { Working }
 import ./trains { Service, Turn, interval_step }
 
 // A crossover where trains change tracks, and the stop that it's listed under.
@@ -25,6 +27,12 @@ pub data SingleTrack { stretch: Stretch, open: Track, margin: Int }
 
 // Returns how trains pass a blockage on this line, or none if it has to close both tracks.
 pub fn past(line: Line, blocked: Blockage, clear: [Bool]) -> (SingleTrack, Service)? {
+  require clear.size == line.tunnels.size
+  claim match result {
+    some((single, service)) => terms.is_sound(line, blocked, clear, single, service)
+    none => terms.closes_both(line, blocked, clear)
+  }
+
   if blocked.power == :off { return none }
   (closed, sharing) = (try blocked.only, try line.sharing)
   stretch = try shortest_stretch(line, blocked.place)
@@ -34,6 +42,12 @@ pub fn past(line: Line, blocked: Blockage, clear: [Bool]) -> (SingleTrack, Servi
 
 // Of crossovers that give the same stretch, it takes the one that's listed first.
 fn shortest_stretch(line: Line, place: Place) -> Stretch? {
+  require place.clear_stops().0 < place.clear_stops().1
+  claim match result {
+    some(stretch) => terms.is_shortest(line, place, stretch)
+    none => every stretch: Stretch { not terms.holds(line, place, stretch) }
+  }
+
   (before, after) = place.clear_stops()
   usable = crossings(line)
   earlier = usable.filter(crossing => crossing.last_stop() <= before)
@@ -46,9 +60,22 @@ fn shortest_stretch(line: Line, place: Place) -> Stretch? {
 
 // The line's crossovers that take trains from both sides, in the order that they're listed.
 fn crossings(line: Line) -> List<Crossing> {
+  claim every crossing: Crossing { result.has(crossing) == terms.may_cross(line, crossing) }
+
   var found = List<Crossing>()
   for at, stop in line.stops {
-    for crossover in stop.crossovers {
+    invariant every crossing: Crossing {
+      found.has(crossing) == (crossing.stop < at and terms.may_cross(line, crossing))
+    }
+
+    for done, crossover in stop.crossovers {
+      invariant every crossing: Crossing {
+        found.has(crossing)
+          == (terms.may_cross(line, crossing)
+            and (crossing.stop < at
+              or (crossing.stop == at and stop.crossovers[..done].has(crossing.crossover))))
+      }
+
       crossing = Crossing { stop: at, crossover }
       is_on_line = crossing.first_stop() >= 0 and crossing.last_stop() < line.stops.size
       if crossover.from is none and is_on_line { found.push(crossing) }
@@ -61,19 +88,82 @@ fn crossings(line: Line) -> List<Crossing> {
 // Returns the best service from terminal to terminal, or none if none is within the line's limit.
 // `clear` says for each tunnel whether both its tracks are.
 fn through_service(line: Line, sharing: Sharing, clear: [Bool], stretch: Stretch) -> Service? {
-  lasts = terminal_turns(line, clear, :before)
-  var choices = List<Service>()
-  for first in terminal_turns(line, clear, :after) {
+  proved require 0 <= stretch.first < stretch.last <= line.tunnels.size
+  proved require clear.size == line.tunnels.size
+  claim if result is some(service) {
+    terms.turn_at_terminals(line, clear, service.first, service.last)
+      and fits(line, sharing, stretch, service)
+  }
+
+  claim terms.none_below(
+    line,
+    clear,
+    stretch.first,
+    stretch.last,
+    sharing.margin,
+    result?.interval else sharing.longest_interval + 1,
+  )
+
+  (firsts, lasts) = (terminal_turns(line, clear, :after), terminal_turns(line, clear, :before))
+  choices = schedules(line, sharing, stretch, firsts, lasts)
+  choices.min_by(service => (service.interval, service.turning_time()))
+}
+
+// Returns a service for each pair of ways to turn that gives one within the line's limit.
+fn schedules(
+  line: Line,
+  sharing: Sharing,
+  stretch: Stretch,
+  firsts: [Turn],
+  lasts: [Turn],
+) -> List<Service> {
+  proved require 0 <= stretch.first < stretch.last <= line.tunnels.size
+  claim every service in result {
+    firsts.has(service.first) and lasts.has(service.last) and fits(line, sharing, stretch, service)
+  }
+
+  claim every first in firsts {
+    every last in lasts { was_tried(line, sharing, stretch, first, last, result) }
+  }
+
+  var found = List<Service>()
+  for first in firsts {
     for last in lasts {
-      if schedule(line, sharing, stretch, first, last) is some(service) { choices.push(service) }
+      if schedule(line, sharing, stretch, first, last) is some(service) { found.push(service) }
     }
   }
 
-  choices.min_by(service => (service.interval, service.turning_time()))
+  found
+}
+
+spec fn fits(line: Line, sharing: Sharing, stretch: Stretch, service: Service) -> Bool {
+  terms.is_timetabled(line, stretch.first, stretch.last, sharing.margin, service)
+    and service.interval <= sharing.longest_interval
+}
+
+// These two ways to turn give no interval within the limit, or none below one of these services'.
+spec fn was_tried(
+  line: Line,
+  sharing: Sharing,
+  stretch: Stretch,
+  first: Turn,
+  last: Turn,
+  found: [Service],
+) -> Bool {
+  working = Working { from: stretch.first, to: stretch.last, margin: sharing.margin, first, last }
+  terms.fails_below(line, working, sharing.longest_interval + 1)
+    or any service in found { terms.fails_below(line, working, service.interval) }
 }
 
 // The ways to reverse at the terminal that trains come to from this side.
 fn terminal_turns(line: Line, clear: [Bool], from: Side) -> List<Turn> {
+  proved require clear.size == line.tunnels.size
+  claim every turn: Turn {
+    result.has(turn)
+      == (turn.stop == (if from == :after { 0 } else { line.tunnels.size })
+        and rules.may_reverse(line, clear, turn, from))
+  }
+
   stop = if from == :after { 0 } else { line.tunnels.size }
   tunnel = if from == :after { 0 } else { stop - 1 }
   line.stops[stop].usable_crossovers(from, is_far_side_open: false)
@@ -83,15 +173,40 @@ fn terminal_turns(line: Line, clear: [Bool], from: Side) -> List<Turn> {
 
 // Runs as often as the single track, these crossovers and the trains allow.
 fn schedule(line: Line, sharing: Sharing, stretch: Stretch, first: Turn, last: Turn) -> Service? {
+  proved require 0 <= stretch.first < stretch.last <= line.tunnels.size
+  spec working = Working {
+    from: stretch.first,
+    to: stretch.last,
+    margin: sharing.margin,
+    first,
+    last,
+  }
+
+  claim if result is some(service) {
+    service.first == first and service.last == last and fits(line, sharing, stretch, service)
+  }
+
+  claim terms.fails_below(line, working, result?.interval else sharing.longest_interval + 1)
+
   available = available_trains(line, stretch)
   on_one_track = stretch.time(line)
+  turning = max(first.crossover.spacing(), last.crossover.spacing())
+  least = max(max(Int(line.interval), turning), 2 * (on_one_track + sharing.margin))
   first_loop = on_one_track + 2 * running_time(line.tunnels[..stretch.first]) + first.crossover.turn
   last_loop = on_one_track + 2 * running_time(line.tunnels[stretch.last..]) + last.crossover.turn
+  prove first_loop == terms.by_first_terminal(line, working)
+  prove last_loop == terms.by_last_terminal(line, working)
+  prove every other: Int { terms.allows(line, working, other) == (other >= least) }
 
-  turning = max(first.crossover.spacing(), last.crossover.spacing())
-  var interval = max(max(Int(line.interval), turning), 2 * (on_one_track + sharing.margin))
+  var interval = least
   while interval <= sharing.longest_interval {
+    invariant interval == least or (interval > least and interval % 30 == 0)
+    invariant terms.fails_below(line, working, interval)
+
     needed = missed_turns(first_loop, interval) + missed_turns(last_loop, interval) + 1
+    proof fewest_trains(line, working, interval, needed, available)
+    proof fewest_trains(line, working, interval, needed, needed)
+    proof fewest_trains(line, working, interval, needed, needed - 1)
     if needed <= available { return Service { first, last, interval, trains: needed } }
     interval = (interval + 1).round_up(interval_step)
   }
@@ -106,7 +221,36 @@ fn missed_turns(time: Int, interval: Int) -> Int { (2 * time + interval - 1) / (
 
 // Nothing counts on a spare inside the stretch, or on a train that may be on its closed track.
 fn available_trains(line: Line, stretch: Stretch) -> Int {
+  proved require 0 <= stretch.first < stretch.last <= line.tunnels.size
+  claim result == terms.trains_left(line, stretch.first, stretch.last)
+
   inside = spare_trains(line.stops[stretch.first + 1..stretch.last])
   caught = stretch.time(line).ceil_div(line.interval)
   trains.available_trains(line, 0, line.tunnels.size) - inside - caught
+}
+
+proof fn fewest_trains(line: Line, working: Working, interval: Int, needed: Int, count: Int) {
+  spec (first_loop, last_loop) =
+    (terms.by_first_terminal(line, working), terms.by_last_terminal(line, working))
+
+  require interval >= 1, first_loop >= 1, last_loop >= 1
+  require needed
+    == (2 * first_loop + interval - 1) / (2 * interval)
+      + (2 * last_loop + interval - 1) / (2 * interval)
+      + 1
+
+  claim terms.can_keep(line, working, interval, count) == (needed <= count)
+
+  whole = (2 * first_loop + interval - 1) / (2 * interval)
+  in_time_from(first_loop, interval)
+  in_time_from(last_loop, interval)
+  prove terms.is_in_time(first_loop, whole, interval)
+  prove terms.is_in_time(last_loop, count - 1 - whole, interval) == (needed <= count)
+}
+
+proof fn in_time_from(time: Int, interval: Int) {
+  require interval >= 1, time >= 1
+  claim every whole: Int {
+    terms.is_in_time(time, whole, interval) == (whole >= (2 * time + interval - 1) / (2 * interval))
+  }
 }
