@@ -1,7 +1,9 @@
 // Where a line's trains are at each moment of normal service. None of this runs. It shows that a
-// piece of line never counts on a train that's on the other side of the blockage.
-import ./network { Line }
+// piece of line never counts on a train that's on the other side of the blockage, nor a single
+// track on one that's caught on the closed track.
+import ./network { Line, Track }
 import ./rules { time_to }
+import ./single_track_rules { trains_left }
 
 spec fn length(line: Line) -> Int { time_to(line, line.tunnels.size) }
 
@@ -110,6 +112,85 @@ proof fn there_at_one_moment(line: Line, first: Int, last: Int, wait: Int, momen
   }
 }
 
+// It's on this track, and has left one of these two stops but not yet reached the other.
+spec fn is_caught(line: Line, first: Int, last: Int, track: Track, wait: Int, time: Int) -> Bool {
+  is_outward = time < line.first_turn + length(line)
+  is_outward == (track == :to_last)
+    and time_to(line, first) < position(line, wait, time) < time_to(line, last)
+}
+
+spec fn trains_free(
+  line: Line,
+  first: Int,
+  last: Int,
+  closed: Track,
+  wait: Int,
+  moment: Int,
+) -> Int {
+  caught = range_list(0, running_trains(line))
+    .count(train => is_caught(line, first, last, closed, wait, moment + train * line.interval))
+  spares = rules.spares_at(line, 0, first) + rules.spares_at(line, last, line.tunnels.size)
+  running_trains(line) - caught + spares
+}
+
+// Whenever either track closes between these two stops, at least this many trains can still run.
+pub spec fn always_leaves(line: Line, first: Int, last: Int, trains: Int) -> Bool {
+  every closed: Track {
+    every wait in 0..slack(line) + 1 {
+      every moment in 0..Int(line.interval) {
+        trains <= trains_free(line, first, last, closed, wait, moment)
+      }
+    }
+  }
+}
+
+pub proof fn trains_left_are_there(line: Line, first: Int, last: Int) {
+  require 0 <= first < last <= line.tunnels.size
+  claim always_leaves(line, first, last, trains_left(line, first, last))
+
+  prove every closed: Track {
+    every wait in 0..slack(line) + 1 {
+      every moment in 0..Int(line.interval) {
+        trains_left(line, first, last) <= trains_free(line, first, last, closed, wait, moment)
+      }
+    }
+  } by {
+    free_at_one_moment(line, first, last, closed, wait, moment)
+  }
+}
+
+// A train is on the closed track for one span of its round trip, which holds at most its share.
+proof fn free_at_one_moment(
+  line: Line,
+  first: Int,
+  last: Int,
+  closed: Track,
+  wait: Int,
+  moment: Int,
+) {
+  require 0 <= first < last <= line.tunnels.size
+  require 0 <= wait <= slack(line), 0 <= moment < line.interval
+  claim trains_left(line, first, last) <= trains_free(line, first, last, closed, wait, moment)
+
+  (near, far) = (time_to(line, first), time_to(line, last))
+  interval = Int(line.interval)
+  prove 0 <= near <= far <= length(line)
+  arrives = line.first_turn + 2 * length(line) + line.last_turn + wait
+  enters = if closed == :to_last { line.first_turn + near } else { arrives - far }
+  span = Span { from: enters, to: enters + far - near }
+  count_one_span(
+    running_trains(line),
+    span,
+    moment,
+    interval,
+    time => is_caught(line, first, last, closed, wait, time),
+  )
+  prove rules.spares_at(line, 0, line.tunnels.size)
+    == rules.spares_at(line, 0, first)
+      + rules.spares_at(line, first + 1, last - 1)
+      + rules.spares_at(line, last, line.tunnels.size)
+}
+
 // A part of the round trip, in seconds from its start.
 spec data Span { from: Int, to: Int }
 
@@ -184,4 +265,61 @@ proof fn count_two_runs(size: Int, a: Span, b: Span, passes: fn(Int) -> Bool) {
       passes,
     )
   }
+}
+
+proof fn count_one_span(
+  trains: Int,
+  span: Span,
+  moment: Int,
+  interval: Int,
+  passes: fn(Int) -> Bool,
+) {
+  require trains >= 0, span.from <= span.to, interval >= 1
+  require every train in 0..trains {
+    if passes(moment + train * interval) { span.from <= moment + train * interval < span.to }
+  }
+
+  claim range_list(0, trains).count(train => passes(moment + train * interval))
+    <= (span.to - span.from).ceil_div(interval)
+
+  prove every train in 0..trains {
+    if passes(moment + train * interval) {
+      numbers(span, moment, interval).from <= train < numbers(span, moment, interval).to
+    }
+  } by {
+    is_short_of(train, span.from, moment, interval)
+    is_short_of(train, span.to, moment, interval)
+  }
+
+  span_holds(span, 0, moment, interval)
+  span_holds_at_most(span, moment, interval)
+  count_one_run(trains, numbers(span, moment, interval), train => passes(moment + train * interval))
+}
+
+proof fn count_one_run(size: Int, run: Span, passes: fn(Int) -> Bool) {
+  require size >= 0, run.from <= run.to
+  require every at in 0..size {
+    if passes(at) { run.from <= at < run.to }
+  }
+
+  claim range_list(0, size).count(passes) <= run.to - run.from
+  decreases size
+
+  if size > 0 {
+    count_one_run(
+      size - 1,
+      Span { from: min(run.from, size - 1), to: min(run.to, size - 1) },
+      passes,
+    )
+  }
+}
+
+proof fn is_short_of(train: Int, time: Int, moment: Int, interval: Int) {
+  require interval >= 1
+  claim (train < trains_short_of(time, moment, interval)) == (moment + train * interval < time)
+}
+
+proof fn span_holds_at_most(span: Span, moment: Int, interval: Int) {
+  require span.from <= span.to, interval >= 1
+  claim trains_in(span, moment, interval) <= (span.to - span.from).ceil_div(interval)
 }

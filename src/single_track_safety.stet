@@ -1,0 +1,110 @@
+// What must never happen on one track, whatever rules chose the stretch and the timetable. None of
+// this runs.
+import ./blockage { Blockage }
+import ./network { Line, Network, Track }
+import ./plan { LinePlan }
+import ./rules { time_to }
+import ./single_track { Crossing, SingleTrack }
+import ./single_track_rules { position }
+import ./timetable
+import ./trains { Turn }
+
+// This is the blocked line's part of a sound plan, and it has this single track.
+spec fn answers(subway: Network, blocked: Blockage, plan: LinePlan, single: SingleTrack) -> Bool {
+  0 <= blocked.line < subway.lines.size
+    and plan.one_track == single
+    and rules.is_sound_line_plan(subway, blocked, blocked.line, plan)
+}
+
+// A position is a station or a tunnel, counted as in single_track_rules.stet.
+spec fn is_blocked(blocked: Blockage, at: Int, track: Track) -> Bool {
+  is_there = match blocked.place {
+    :at(stop) => 2 * stop - 1 <= at <= 2 * stop + 1
+    :between(first, last) => 2 * first < at < 2 * last
+  }
+
+  is_there and (blocked.only is none or blocked.only == track)
+}
+
+// A train keeps to its own track, except between the two crossovers.
+spec fn track_taken(single: SingleTrack, own: Track, at: Int) -> Track {
+  (from, to) = (position(single.stretch.first_crossing), position(single.stretch.last_crossing))
+  if from < at < to { single.open } else { own }
+}
+
+spec fn place_of(turn: Turn) -> Int {
+  position(Crossing { stop: turn.stop, crossover: turn.crossover })
+}
+
+pub proof fn no_train_enters_the_blocked_track(
+  subway: Network,
+  blocked: Blockage,
+  plan: LinePlan,
+  single: SingleTrack,
+  track: Track,
+) {
+  require answers(subway, blocked, plan, single)
+  claim every at: Int { not is_blocked(blocked, at, track_taken(single, track, at)) }
+
+  // A crossover touches both tracks.
+  claim not is_blocked(blocked, position(single.stretch.first_crossing), track)
+  claim not is_blocked(blocked, position(single.stretch.last_crossing), track)
+  claim every service in plan.services {
+    not is_blocked(blocked, place_of(service.first), track)
+      and not is_blocked(blocked, place_of(service.last), track)
+  }
+}
+
+// Passengers go to the platform that they're told to, or else to their usual one.
+pub proof fn nobody_is_sent_to_a_closed_platform(
+  subway: Network,
+  blocked: Blockage,
+  plan: LinePlan,
+  single: SingleTrack,
+  stop: Int,
+  usual: Track,
+) {
+  require answers(subway, blocked, plan, single)
+  claim (plan.shared_platform(stop) else usual) == track_taken(single, usual, 2 * stop)
+  claim not is_blocked(blocked, 2 * stop, plan.shared_platform(stop) else usual)
+}
+
+// The directions take turns, so one has the even turns and the other the odd. Times are in half
+// seconds, and a turn begins every half interval.
+pub proof fn opposite_trains_keep_apart(
+  subway: Network,
+  blocked: Blockage,
+  plan: LinePlan,
+  single: SingleTrack,
+  earlier: Int,
+  later: Int,
+) {
+  require answers(subway, blocked, plan, single), earlier < later
+
+  spec line = subway.lines[blocked.line]
+  spec crossing_time = time_to(line, single.stretch.last) - time_to(line, single.stretch.first)
+  claim line.sharing is some(sharing) and every service in plan.services {
+    leaves = earlier * service.interval + 2 * crossing_time
+    later * service.interval >= leaves + 2 * sharing.margin
+  }
+}
+
+// Its trains exist, and are neither spares inside the stretch nor caught on the closed track.
+pub proof fn the_trains_are_there(
+  subway: Network,
+  blocked: Blockage,
+  plan: LinePlan,
+  single: SingleTrack,
+) {
+  require answers(subway, blocked, plan, single)
+
+  spec line = subway.lines[blocked.line]
+  spec (from, to) = (single.stretch.first, single.stretch.last)
+  claim every service in plan.services {
+    service.trains <= line.trains
+      and rules.can_keep_its_interval(line, service)
+      and timetable.always_leaves(line, from, to, service.trains)
+  }
+
+  timetable.trains_left_are_there(line, from, to)
+}
