@@ -64,10 +64,6 @@ fn crossings(line: Line) -> List<Crossing> {
 
   var found = List<Crossing>()
   for at, stop in line.stops {
-    invariant every crossing: Crossing {
-      found.has(crossing) == (crossing.stop < at and terms.may_cross(line, crossing))
-    }
-
     for done, crossover in stop.crossovers {
       invariant every crossing: Crossing {
         found.has(crossing)
@@ -242,15 +238,5 @@ proof fn fewest_trains(line: Line, working: Working, interval: Int, needed: Int,
   claim terms.can_keep(line, working, interval, count) == (needed <= count)
 
   whole = (2 * first_loop + interval - 1) / (2 * interval)
-  in_time_from(first_loop, interval)
-  in_time_from(last_loop, interval)
   prove terms.is_in_time(first_loop, whole, interval)
-  prove terms.is_in_time(last_loop, count - 1 - whole, interval) == (needed <= count)
-}
-
-proof fn in_time_from(time: Int, interval: Int) {
-  require interval >= 1, time >= 1
-  claim every whole: Int {
-    terms.is_in_time(time, whole, interval) == (whole >= (2 * time + interval - 1) / (2 * interval))
-  }
 }

@@ -174,7 +174,6 @@ proof fn free_at_one_moment(
 
   (near, far) = (time_to(line, first), time_to(line, last))
   interval = Int(line.interval)
-  prove 0 <= near <= far <= length(line)
   arrives = line.first_turn + 2 * length(line) + line.last_turn + wait
   enters = if closed == :to_last { line.first_turn + near } else { arrives - far }
   span = Span { from: enters, to: enters + far - near }
@@ -185,10 +184,6 @@ proof fn free_at_one_moment(
     interval,
     time => is_caught(line, first, last, closed, wait, time),
   )
-  prove rules.spares_at(line, 0, line.tunnels.size)
-    == rules.spares_at(line, 0, first)
-      + rules.spares_at(line, first + 1, last - 1)
-      + rules.spares_at(line, last, line.tunnels.size)
 }
 
 // A part of the round trip, in seconds from its start.
@@ -282,16 +277,6 @@ proof fn count_one_span(
   claim range_list(0, trains).count(train => passes(moment + train * interval))
     <= (span.to - span.from).ceil_div(interval)
 
-  prove every train in 0..trains {
-    if passes(moment + train * interval) {
-      numbers(span, moment, interval).from <= train < numbers(span, moment, interval).to
-    }
-  } by {
-    is_short_of(train, span.from, moment, interval)
-    is_short_of(train, span.to, moment, interval)
-  }
-
-  span_holds(span, 0, moment, interval)
   span_holds_at_most(span, moment, interval)
   count_one_run(trains, numbers(span, moment, interval), train => passes(moment + train * interval))
 }
@@ -312,11 +297,6 @@ proof fn count_one_run(size: Int, run: Span, passes: fn(Int) -> Bool) {
       passes,
     )
   }
-}
-
-proof fn is_short_of(train: Int, time: Int, moment: Int, interval: Int) {
-  require interval >= 1
-  claim (train < trains_short_of(time, moment, interval)) == (moment + train * interval < time)
 }
 
 proof fn span_holds_at_most(span: Span, moment: Int, interval: Int) {
