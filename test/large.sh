@@ -17,16 +17,26 @@ awk -v lines=16 -v stops=36 'BEGIN {
   }
 }' > large.txt
 
-"$PROGRAM" large.txt out > said
-grep -q "for 21,312 blockages" said
+# Takes a network's file, and how many blockages it has.
+check() (
+  "$PROGRAM" "$1" out > said
+  grep -q "for $2 blockages" said
 
-# The line pages lead to every plan, and no link leads nowhere.
-cd out
-ls plan-*.html | sort > ../plans
-cat line-*.html | grep -o "plan-[0-9]*\.html" | sort -u | diff - ../plans
-cat ./*.html | grep -o "href=.\./[^'\"]*" | cut -c9- | sort -u > ../linked
-ls | sort | diff - ../linked
+  # The line pages lead to every plan, and no link leads nowhere.
+  cd out
+  ls plan-*.html | sort > ../plans
+  cat line-*.html | grep -o "plan-[0-9]*\.html" | sort -u | diff - ../plans
+  cat ./*.html | grep -o "href=.\./[^'\"]*" | cut -c9- | sort -u > ../linked
+  ls | sort | diff - ../linked
 
-# Every file of messages has a heading and a row for each station.
-stations=$(grep '^station' ../large.txt | sort -u | wc -l)
-wc -l messages-*.csv | awk -v rows=$((stations + 1)) '$2 != "total" && $1 != rows { exit 1 }'
+  # Every file of messages has a heading and a row for each station.
+  stations=$(grep '^station' "../$1" | sort -u | wc -l)
+  wc -l messages-*.csv | awk -v rows=$((stations + 1)) '$2 != "total" && $1 != rows { exit 1 }'
+)
+
+check large.txt 21,312
+
+# The same subway, where each line may share a track at any interval.
+sed 's/^line .*/& single-track 1440 margin 1/' large.txt > sharing.txt
+check sharing.txt 42,624
+grep -q "L15 line: one track between S15-0 and S15-35" out/index.html
