@@ -1,10 +1,11 @@
 # Notes
 
 ## Open questions about the spec
-- **May a train that's caught on the closed track be standing on a crossover?** A crossover in one of
-  the single track's end tunnels is reached by a part of the closed track that isn't blocked. Here
-  it's taken to be clear, whether trains change tracks or turn at a terminal by it. The stricter
-  rule would only use crossovers in stations there.
+- **Should a display keep the sentence that says which platform to use?** Inside a single track it
+  comes after the news of that track, so a display of 160 characters always loses it, and passengers
+  may wait at their usual platform. Here sentences are dropped from the end, as the ticket says, and
+  a display that names no platform isn't taken to break rule 9. Putting that sentence earlier would
+  change the `message` column.
 
 ## Rules that must always hold
 1. No train is sent onto track that's blocked or has no power, even to turn around.
@@ -19,6 +20,8 @@
    may write to the folder during a run, and the program has no access to the folder's parent.
 8. Trains going opposite ways are never on a single track together, or closer than the margin.
 9. Nobody is sent to a closed platform.
+10. A display text is never longer than the display.
+11. A display text never stops in the middle of a sentence.
 
 ## Other rules that a user would notice
 - Each line has its own two tracks between two terminals. A file that suggests otherwise is refused.
@@ -28,6 +31,8 @@
 - Trains pass a blockage of one track on the other, along the shortest stretch that has a usable
   crossover at each end. With no such stretch, no train, or an interval over the line's limit, the
   blockage gets the plan for both tracks with the power on. So a blocked terminal always does.
+- A crossover in an end tunnel of a single track is taken to be clear, since a train that's only
+  caught there can be moved off it.
 - A service on one track counts on the trains of normal service and the spares, and not on any more
   that the line's `trains` includes. It loses the spares inside the stretch, and the trains that may
   be caught on the closed track.
@@ -59,7 +64,11 @@
 - A time is from one second to a day, and a count is at most a million.
 - Messages round intervals up to whole minutes.
 - A messages file is for spreadsheets. It's UTF-8 with a byte-order mark, and a cell that would run
-  as a formula gets an apostrophe in front.
+  as a formula gets an apostrophe in front. So does such a part of a cell after a comma or a
+  semicolon, as in the name `Pier 1,+2`.
+- If the network has `display`, a messages file has a fourth column, with each message less as few
+  whole sentences from its end as make it fit. It always keeps those that give the station's status.
+- A display text is measured in code points, as its cell reads, so those apostrophes count.
 - Plans are renumbered when the network changes. Each page shows an edition, taken from the network
   file's bytes and from the plans, so that old printouts can be told from new ones.
 - The folder's parent has to exist, and the folder can't be a link or be named as `.`.
