@@ -4,13 +4,14 @@ import ./network { Line, Network }
 import ./plan { LinePlan, Plan, Status }
 import ./rules
 
-// The message's first sentences come from the status, so the two can't disagree.
-pub data Notice { station: Text, status: Status, advice: Text }
+// The message's first sentences come from the status, so the two can't disagree. The advice is
+// kept a sentence at a time, since a full stop may be part of a name.
+pub data Notice { station: Text, status: Status, advice: List<Text> }
 
 pub fn Notice.message(self) -> Text {
   claim result.starts_with(rules.words_for(@status))
 
-  opening(@status) + @advice
+  opening(@status) + @advice.join("")
 }
 
 table opening(status: Status) -> Text {
@@ -89,13 +90,13 @@ fn line_stations_with(line: Line, plan: LinePlan, status: Status) -> Set<Text> {
 
 // A station hears all about its own lines, and then only where other lines have no trains or one
 // track.
-fn advice_by_station(subway: Network, plan: Plan) -> Map<Text, Text> {
-  var advice = Map<Text, Text>()
+fn advice_by_station(subway: Network, plan: Plan) -> Map<Text, List<Text>> {
+  var advice = Map<Text, List<Text>>()
   for number, line in subway.lines {
     line_plan = plan.lines[number]
     news = line_news(line, line_plan) + bus_news(line, line_plan, subway.buses.interval)
     for at, stop in line.stops {
-      advice.get_or_insert(stop.station, "").add(
+      advice.get_or_insert(stop.station, []).append(
         if line_plan.one_track is none {
           platform_news(line, line_plan, at) + news
         } else {
@@ -110,7 +111,7 @@ fn advice_by_station(subway: Network, plan: Plan) -> Map<Text, Text> {
     news = line_news(line, plan.lines[number])
     own_stations = Set.of(line.stops.map(stop => stop.station))
     for station in advice.keys() {
-      if not own_stations.has(station) { advice.get_or_insert(station, "").add(news) }
+      if not own_stations.has(station) { advice.get_or_insert(station, []).extend(news) }
     }
   }
 
@@ -118,26 +119,30 @@ fn advice_by_station(subway: Network, plan: Plan) -> Map<Text, Text> {
 }
 
 // Each sentence of advice begins with the space that parts it from the one before.
-fn platform_news(line: Line, plan: LinePlan, stop: Int) -> Text {
-  if plan.is_normal(line) { return " The {line.name} line is running normally." }
+fn platform_news(line: Line, plan: LinePlan, stop: Int) -> List<Text> {
+  if plan.is_normal(line) { return [" The {line.name} line is running normally."] }
   if plan.services.first_where(service => service.calls_at(stop)) is some(service) {
     ends = between(line, service.first.stop, service.last.stop)
-    return " {line.name} line trains from here only run {ends}, {how_often(service.interval)}."
+    return [" {line.name} line trains from here only run {ends}, {how_often(service.interval)}."]
   }
 
-  if plan.status(line, stop) == :bus { return " For the {line.name} line, take the bus from here." }
-  " The {line.name} line doesn't serve this station.{nearest_news(line, plan, stop)}"
+  if plan.status(line, stop) == :bus {
+    return [" For the {line.name} line, take the bus from here."]
+  }
+
+  [" The {line.name} line doesn't serve this station."] + nearest_news(line, plan, stop)
 }
 
-fn shared_platform_news(line: Line, plan: LinePlan, stop: Int) -> Text {
-  track = plan.shared_platform(stop) else return ""
-  " {line.name} line trains in both directions use the platform for trains to {line.destination(track)}."
+fn shared_platform_news(line: Line, plan: LinePlan, stop: Int) -> List<Text> {
+  track = plan.shared_platform(stop) else return []
+  platform = "the platform for trains to {line.destination(track)}"
+  [" {line.name} line trains in both directions use {platform}."]
 }
 
-fn nearest_news(line: Line, plan: LinePlan, stop: Int) -> Text {
+fn nearest_news(line: Line, plan: LinePlan, stop: Int) -> List<Text> {
   nearest = [served_before(line, plan, stop), served_after(line, plan, stop)]
   names = nearest.filter_map(found => found).map(at => line.station(at))
-  if names.is_empty() { "" } else { " Use {names.join(" or ")} instead." }
+  if names.is_empty() { [] } else { [" Use {names.join(" or ")} instead."] }
 }
 
 // The nearest earlier stop where the line's trains or buses call.
@@ -170,19 +175,23 @@ fn served_after(line: Line, plan: LinePlan, stop: Int) -> Int? {
 }
 
 // What every station in the network hears of this line.
-fn line_news(line: Line, plan: LinePlan) -> Text {
+fn line_news(line: Line, plan: LinePlan) -> List<Text> {
   single = plan.one_track else return gap_news(line, plan)
   stretch = between(line, single.stretch.first, single.stretch.last)
-  " {line.name} line trains run {how_often(plan.services[0].interval)}, on one track {stretch}."
+  [" {line.name} line trains run {how_often(plan.services[0].interval)}, on one track {stretch}."]
 }
 
-fn gap_news(line: Line, plan: LinePlan) -> Text {
+fn gap_news(line: Line, plan: LinePlan) -> List<Text> {
   gaps = plan.gaps(line).map(((from, to)) => between(line, from, to))
-  if gaps.is_empty() { "" } else { " There are no {line.name} line trains {gaps.join(" or ")}." }
+  if gaps.is_empty() {
+    []
+  } else {
+    [" There are no {line.name} line trains {gaps.join(" or ")}."]
+  }
 }
 
-fn bus_news(line: Line, plan: LinePlan, interval: Int) -> Text {
-  plan.routes.map(route => route_news(line, route, interval)).join("")
+fn bus_news(line: Line, plan: LinePlan, interval: Int) -> List<Text> {
+  plan.routes.map(route => route_news(line, route, interval))
 }
 
 fn route_news(line: Line, route: Route, interval: Int) -> Text {

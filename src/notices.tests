@@ -51,11 +51,11 @@ test "every station hears of a single track, and those inside it hear which plat
   heard = Map.of(for_plan(subway, plan.respond(subway, blocked)), one => (one.station, one.advice))
   news = " Red line trains run about every 27 minutes, on one track between Cargo Village and University."
   platform = " Red line trains in both directions use the platform for trains to Airport."
-  expect heard.get("Cargo Village") == news
-  expect heard.get("Fairground") == news + platform
-  expect heard.get("Central") == news + platform + " The Blue line is running normally."
-  expect heard.get("University") == news + " The Green line is running normally."
-  expect heard.get("Harbor") == " The Blue line is running normally." + news
+  expect heard.get("Cargo Village") == [news]
+  expect heard.get("Fairground") == [news, platform]
+  expect heard.get("Central") == [news, platform, " The Blue line is running normally."]
+  expect heard.get("University") == [news, " The Green line is running normally."]
+  expect heard.get("Harbor") == [" The Blue line is running normally.", news]
 }
 
 test "every station's whole message is the model's, in every plan" (seed: u32) {

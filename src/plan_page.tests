@@ -65,7 +65,7 @@ test "a name can't add markup to a page" {
 }
 
 test "a name can't put a formula in the file of messages" {
-  notice = Notice { station: "=1+1", status: :closed, advice: "" }
+  notice = Notice { station: "=1+1", status: :closed, advice: [] }
   expect csv.rows(messages([notice]), ',')[1][0] == "'=1+1"
 }
 
@@ -91,6 +91,6 @@ test "the page and the file list each station once, with its status and message"
 fn cells(notice: Notice) -> List<Text> { [notice.station, notice.status.name, notice.message()] }
 
 test "a file of messages tells a spreadsheet that it's UTF-8" {
-  notice = Notice { station: "Café", status: :closed, advice: "" }
+  notice = Notice { station: "Café", status: :closed, advice: [] }
   expect messages([notice]).starts_with("\u{feff}station,status,message\r\nCafé,closed,")
 }
