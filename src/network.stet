@@ -2,10 +2,14 @@
 
 pub const max_seconds = 24 * 60 * 60
 pub const max_count = 1_000_000
+pub const min_display = 120
 
 pub type Seconds = Int where 1 <= it <= max_seconds
 pub type Count = Int where 0 <= it <= max_count
 pub type Berths = Int where 1 <= it <= max_count
+
+// How many characters a station's display holds.
+pub type DisplaySize = Int where min_display <= it <= max_count
 
 // A side of a station, in the order that its line lists the stations.
 pub type Side = before | after
@@ -166,7 +170,7 @@ pub fn Line.destination(self, track: Track) -> Str {
 // How replacement buses run, wherever they're needed.
 pub data Buses { interval: Seconds, turn: Seconds }
 
-pub data Network { name: Text, buses: Buses, lines: List<Line> }
+pub data Network { name: Text, buses: Buses, lines: List<Line>, display: DisplaySize? = none }
 
 // Each station once, in the order that the lines first name them.
 pub fn Network.stations(self) -> List<Text> {

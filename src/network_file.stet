@@ -1,7 +1,8 @@
 // Reads a network file, and refuses one that doesn't describe a subway that could run.
 import unicode
 import ./network {
-  Berths, Buses, Crossover, Line, LineProblem, Network, Sharing, Stop, Tunnel, clock_text,
+  Berths, Buses, Crossover, DisplaySize, Line, LineProblem, Network, Sharing, Stop, Tunnel,
+  clock_text,
 }
 import ./statement { Mistake, Statement }
 
@@ -12,6 +13,7 @@ pub fn read(text: Str) -> Network {
   }
 
   heading = expected_at(statements, 0, :network)
+  display = read_display(heading)
   buses = expected_at(statements, 1, :buses)
   _ = expected_at(statements, 2, :line)
 
@@ -20,6 +22,7 @@ pub fn read(text: Str) -> Network {
     name: heading.name,
     buses: Buses { interval: buses.time("every"), turn: buses.time("turn") },
     lines: [],
+    display,
   }
 
   while start < statements.size {
@@ -37,6 +40,11 @@ fn expected_at(statements: [Statement], at: Int, keyword: statement.Keyword) -> 
   found = statements.get(at) else fail Mistake { row: statements.last()?.row else 1, message }
   if found.keyword != keyword { fail found.mistake(message) }
   found
+}
+
+fn read_display(heading: Statement) -> DisplaySize? {
+  if not heading.has("display") { return none }
+  heading.count("display", network.min_display)
 }
 
 // What earlier rows have said, which later ones have to agree with.

@@ -83,6 +83,21 @@ test "a line has both of the options for working on one track, or neither" {
     .starts_with("5: margin has to")
 }
 
+test "a display holds from 120 to a million characters" {
+  size = each(120, 160, 1_000_000)
+  expect read(riverton_text().replace(`Metro"`, "Metro\" display {size}")).display == size
+  expect riverton().display is none
+}
+
+test "anything else on the network's row is a mistake that names the display" {
+  size = each("119", "1000001", "0", "-160", "+160", "160.0", "1,000", "wide", "9".repeat(30))
+  expect complaint(`Metro"`, "Metro\" display {size}")
+    == "2: display has to be a whole number from 120 to 1,000,000"
+  expect complaint(`Metro"`, `Metro" display`) == "2: display needs a value"
+  expect complaint(`Metro"`, `Metro" display 160 display 160`) == "2: display is given twice"
+  expect complaint(`Metro"`, `Metro" width 160`).contains("It takes: display")
+}
+
 test "a damaged file is read or refused, and never panics" (position: u16, new_byte: u8?) {
   var damaged = copy riverton_text().bytes
   at = Int(position) % damaged.size

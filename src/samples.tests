@@ -1,7 +1,8 @@
 // Networks for the other tests to use.
 import random
 import ./network {
-  Buses, Count, Crossover, Line, Network, Seconds, Sharing, Side, Stop, Tunnel, clock_text,
+  Buses, Count, Crossover, DisplaySize, Line, Network, Seconds, Sharing, Side, Stop, Tunnel,
+  clock_text,
 }
 import ./network_file
 
@@ -42,7 +43,8 @@ pub fn random_network(seed: u32) -> Network {
   var rng = random.new(seed), lines = List<Line>()
   for number in 0..1 + rng.below(3) { lines.push(random_line(edit rng, "L{number}")) }
   buses = Buses { interval: 30 + rng.below(600), turn: 1 + rng.below(300) }
-  Network { name: "Random", buses, lines }
+  display: DisplaySize? = if rng.below(3) == 0 { none } else { 120 + rng.below(200) }
+  Network { name: "Random", buses, lines, display }
 }
 
 fn random_line(edit rng: random.Rng, name: Str) -> Line {
@@ -117,8 +119,11 @@ fn random_crossover(edit rng: random.Rng) -> Crossover {
 
 // Writes a network as a planner would, in the format that README.md gives.
 pub fn file_text(subway: Network) -> Text {
-  var text = "network \"{subway.name}\"\n"
-  text.add("buses every {clock_text(subway.buses.interval)} turn {clock_text(subway.buses.turn)}\n")
+  var text = "network \"{subway.name}\""
+  if subway.display is some(size) { text.add(" display {size}") }
+  text.add(
+    "\nbuses every {clock_text(subway.buses.interval)} turn {clock_text(subway.buses.turn)}\n"
+  )
   for line in subway.lines {
     text.add("line \"{line.name}\" every {clock_text(line.interval)} trains {line.trains}")
     if line.sharing is some(sharing) {

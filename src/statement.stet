@@ -6,7 +6,7 @@ pub data Mistake { row: Int, message: Text }
 
 // Each keyword may have a name after it, and then has options, which are a word and a value each.
 pub table Keyword | has_name: Bool | options: Str {
-  network         | true           | ""
+  network         | true           | "display"
   buses           | false          | "every turn"
   line            | true           | "every trains single-track margin"
   station         | true           | "spares bus-stop"
