@@ -54,10 +54,21 @@ pub fn status(subway: Network, plan: Plan, station: Str) -> Status {
 }
 
 pub fn message(subway: Network, plan: Plan, station: Str) -> Text {
-  opening: Text = match status(subway, plan, station) {
-    :train => "Trains are running from this station."
-    :bus => "No trains are running from this station. Replacement buses stop here."
-    :closed => "This station is closed. No trains or replacement buses stop here."
+  sentences(subway, plan, station).join(" ")
+}
+
+// Drops whole sentences from the end until the rest fits.
+pub fn display_text(whole: [Text], size: Int) -> Text {
+  var kept = copy whole
+  while kept.join(" ").char_list().size > size { _ = kept.pop() }
+  kept.join(" ")
+}
+
+pub fn sentences(subway: Network, plan: Plan, station: Str) -> List<Text> {
+  opening: List<Text> = match status(subway, plan, station) {
+    :train => ["Trains are running from this station."]
+    :bus => ["No trains are running from this station.", "Replacement buses stop here."]
+    :closed => ["This station is closed.", "No trains or replacement buses stop here."]
   }
 
   var own_lines = List<Text>(), other_lines = List<Text>()
@@ -84,7 +95,7 @@ pub fn message(subway: Network, plan: Plan, station: Str) -> Text {
 
     no_trains = "There are no {line.name} line trains {gaps}."
     if here is some(stop) {
-      own_lines.push(ways_on(line, line_plan, stop))
+      own_lines.extend(ways_on(line, line_plan, stop))
       own_lines.push(no_trains)
       own_lines.extend(bus_sentences(line, line_plan, subway.buses.interval))
     } else {
@@ -92,19 +103,19 @@ pub fn message(subway: Network, plan: Plan, station: Str) -> Text {
     }
   }
 
-  "{opening} {(own_lines + other_lines).join(" ")}"
+  opening + own_lines + other_lines
 }
 
-fn ways_on(line: Line, plan: LinePlan, stop: Int) -> Text {
+fn ways_on(line: Line, plan: LinePlan, stop: Int) -> List<Text> {
   for service in plan.services {
     if service.first.stop <= stop <= service.last.stop {
       ends = between(line, service.first.stop, service.last.stop)
-      return "{line.name} line trains from here only run {ends}, {about_every(service.interval)}."
+      return ["{line.name} line trains from here only run {ends}, {about_every(service.interval)}."]
     }
   }
 
   if stop_status(line, plan, stop) == :bus {
-    return "For the {line.name} line, take the bus from here."
+    return ["For the {line.name} line, take the bus from here."]
   }
 
   var others = List<Text>()
@@ -115,7 +126,7 @@ fn ways_on(line: Line, plan: LinePlan, stop: Int) -> Text {
   }
 
   not_served = "The {line.name} line doesn't serve this station."
-  if others.is_empty() { not_served } else { "{not_served} Use {others.join(" or ")} instead." }
+  if others.is_empty() { [not_served] } else { [not_served, "Use {others.join(" or ")} instead."] }
 }
 
 fn bus_sentences(line: Line, plan: LinePlan, interval: Int) -> List<Text> {

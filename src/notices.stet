@@ -11,8 +11,11 @@ pub data Notice { station: Text, status: Status, advice: List<Text> }
 pub fn Notice.message(self) -> Text {
   claim result.starts_with(rules.words_for(@status))
 
-  opening(@status) + @advice.join("")
+  @cut_after(@advice.size)
 }
+
+// The message, with only this many sentences of its advice.
+pub fn Notice.cut_after(self, kept: Int) -> Text { opening(@status) + @advice[..kept].join("") }
 
 table opening(status: Status) -> Text {
   :train  => "Trains are running from this station."

@@ -35,7 +35,8 @@ pub const five_stations: Str = """
 pub fn numbers(from: Int, to: Int) -> List<Int> { List.filled_by(to - from, at => from + at) }
 
 // Some of these have to be quoted in a network file, escaped on a page or quoted in a CSV file.
-const interchanges: List<Text> = ["Hub", "King's Cross", "Café <East>, P&R"]
+// One has a full stop that ends no sentence.
+const interchanges: List<Text> = ["St. Hub", "King's Cross", "Café <East>, P&R"]
 
 // Makes up a network of up to three short lines, which meet at up to three stations and share some
 // power sections. Every train's time in it is a multiple of 10 seconds.

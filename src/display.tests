@@ -1,0 +1,50 @@
+import ./model_messages
+import ./plan { Status }
+import ./playbook { Playbook }
+import ./samples { random_network }
+
+const running: Text = "Trains are running from this station."
+
+// A sentence of advice with this many code points, including the space before it.
+fn sentence_of(size: Int, letter: Str = "x") -> Text { " {letter.repeat(size - 2)}." }
+
+fn shown(advice: [Text], size: DisplaySize) -> Text {
+  text_for(Notice { station: "A", status: :train, advice: copy advice }, size)
+}
+
+test "a message that just fits is kept whole, however many bytes it has" {
+  advice = [sentence_of(43, each("x", "É", "駅", "🚇")), sentence_of(41)]
+  expect shown(advice, 121) == running + advice[0] + advice[1]
+  expect shown(advice, 120) == running + advice[0]
+}
+
+test "an accent that's typed apart from its letter counts as a character" {
+  advice = [" {"e\u{301}".repeat(41)}."]
+  expect shown(advice, 121) == running + advice[0] and shown(advice, 120) == running
+}
+
+test "a short sentence is dropped along with a long one before it" {
+  expect shown([sentence_of(84), sentence_of(3)], 120) == running
+}
+
+test "the smallest display still gives the whole status" {
+  status = each(Status.all)
+  notice = Notice { station: "A", status, advice: [sentence_of(200)] }
+  expect text_for(notice, 120) == Notice { ..notice, advice: [] }.message()
+}
+
+test "every display text is the model's, on both sides of each cut" (seed: u32) {
+  set_time_limit(120s)
+  subway = random_network(seed)
+  plans = Playbook(subway).plans
+  each_plan = plans[Int(seed) % plans.size]
+  for notice in notices.for_plan(subway, each_plan) {
+    sentences = model_messages.sentences(subway, each_plan, notice.station)
+    for kept in 1..=sentences.size {
+      exact = sentences[..kept].join(" ").char_count()
+      for size in [exact - 1, exact].filter_map(size => DisplaySize.of(size)) {
+        expect text_for(notice, size) == model_messages.display_text(sentences, size)
+      }
+    }
+  }
+}
