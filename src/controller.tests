@@ -113,8 +113,7 @@ fn check_page(subway: Network, folder: Str, visit: Visit) {
   expect rows[expected.size..rows.size - 1].sorted() == visit.blockages.sorted()
 
   records = csv.rows(opened(folder, messages.target), ',')
-  expect records[0] == ["station", "status", "message"]
-  expect records[1..] == model_pages.message_cells(subway, visit.plan)
+  expect records == model_pages.messages_file(subway, visit.plan)
 }
 
 fn place_words(line: Line, place: Place) -> Text {

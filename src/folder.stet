@@ -59,7 +59,7 @@ fn each_file<E>(book: Playbook, edition: Str, add: fn(Str, Str) fails E) {
       layout.plan_file(number),
       plan_page.page(frame, book.subway, number, plan, answers, stations),
     )
-    add(layout.messages_file(number), plan_page.messages(stations))
+    add(layout.messages_file(number), plan_page.messages(stations, book.subway.display))
   }
 }
 

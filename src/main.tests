@@ -1,4 +1,5 @@
 // These tests run the real main on a simulated machine.
+import csv
 import sim
 import server/scenarios {
   CommandResult, check_all_or_nothing, check_concurrent, read_file, run_command, write_file,
@@ -169,6 +170,69 @@ test "a line needs both options to share a track, and one alone is a mistake" wi
     (dropped, option) = each((" margin 1", "margin"), (" single-track 12", "single-track"))
     write_file("net.txt", five_stations.replace(dropped, ""))
     expect run_command("net.txt out") == refusal(1, "net.txt:3: line needs the option {option}")
+  })
+}
+
+// The five stations, where a blockage closes both tracks, with these options on the network's row.
+fn with_options(options: Str) -> Text {
+  five_stations.replace(" single-track 12 margin 1", "").replace("Tiny", "Tiny {options}")
+}
+
+// Writes a network's playbook, and returns the rows of its messages for a blockage of this place.
+fn messages_for(text: Str, place: Str) -> List<List<Text>> {
+  expect written(text) == "Wrote 6 plans for 30 blockages"
+  number = page_for_row("out", place, "Power stays on")[1].trim_prefix("Plan ")
+  csv.rows(read_file("out/messages-{number}.csv") else panic("a plan has messages"), ',')
+}
+
+const trains_to_b: Str = "Trains are running from this station. Red line trains from here only run between A and B, about every 7 minutes."
+const take_the_bus: Str = "No trains are running from this station. Replacement buses stop here. For the Red line, take the bus from here."
+
+test "a display has as many whole sentences as fit" with scenarios {
+  with_tool(() => {
+    gap = " There are no Red line trains between B and D."
+    rows = messages_for(with_options("display 158"), "between B and C")
+    expect rows[0] == ["station", "status", "message", "display"]
+    expect rows[1][3] == trains_to_b + gap and rows[1][3].char_count() == 158
+
+    shorter = messages_for(with_options("display 157"), "between B and C")
+    expect shorter[1][3] == trains_to_b
+    expect shorter[3][3] == take_the_bus + gap and shorter[3][3].char_count() == 157
+  })
+}
+
+test "a display counts code points, and isn't cut at a full stop in a name" with scenarios {
+  with_tool(() => {
+    text = with_options("display 165").replace("station B", `station "St. Émile"`)
+    rows = messages_for(text, "between St. Émile and C")
+    expect rows[1][3] == trains_to_b.replace("and B", "and St. Émile")
+    expect rows[3][3] == "{take_the_bus} There are no Red line trains between St. Émile and D."
+    expect rows[3][3].char_count() == 165 and rows[3][3].size == 166
+  })
+}
+
+test "a closed station's display may lose where to go instead" with scenarios {
+  with_tool(() => {
+    text = with_options("display 120").replace("station C", "station C bus-stop no")
+    expect messages_for(text, "between B and C")[3][3]
+      == "This station is closed. No trains or replacement buses stop here. "
+        + "The Red line doesn't serve this station."
+  })
+}
+
+test "a large display has the whole message, and no display adds no column" with scenarios {
+  with_tool(() => {
+    rows = messages_for(with_options("display 1000000"), "between B and C")
+    expect rows[1..].all(row => row[3] == row[2])
+    expect messages_for(with_options(""), "between B and C") == rows.map(row => copy row[..3])
+  })
+}
+
+test "a display that's too small, or isn't a number, is a mistake" with scenarios {
+  with_tool(() => {
+    write_file("net.txt", with_options(each("display 119", "display wide")))
+    expect run_command("net.txt out")
+      == refusal(1, "net.txt:1: display has to be a whole number from 120 to 1,000,000")
   })
 }
 

@@ -139,12 +139,25 @@ fn bus_rows(line: Line, plan: LinePlan, buses: Buses) -> List<Text> {
 fn clock(seconds: Int) -> Text { "{seconds / 60}:{seconds % 60 / 10}{seconds % 10}" }
 
 // Each station's name, status and message.
-pub fn message_cells(subway: Network, plan: Plan) -> List<List<Text>> {
+fn message_cells(subway: Network, plan: Plan) -> List<List<Text>> {
   model_messages.stations(subway).map(station => {
     status = model_messages.status(subway, plan, station)
     cells: List<Text> = [station, status.name, model_messages.message(subway, plan, station)]
     cells
   })
+}
+
+// The rows of a file of messages, with its headings first.
+pub fn messages_file(subway: Network, plan: Plan) -> List<List<Text>> {
+  size = subway.display else return [["station", "status", "message"]] + message_cells(subway, plan)
+
+  var rows: List<List<Text>> = [["station", "status", "message", "display"]]
+  for cells in message_cells(subway, plan) {
+    sentences = model_messages.sentences(subway, plan, cells[0])
+    rows.push(cells + [model_messages.display_text(sentences, size)])
+  }
+
+  rows
 }
 
 pub fn station_rows(subway: Network, plan: Plan) -> List<Text> {

@@ -3,8 +3,9 @@ import csv
 import markup
 import ./blockage { Blockage }
 import ./buses { Route }
+import ./display
 import ./layout { Frame, grid }
-import ./network { Buses, Crossover, Line, Network, clock_text }
+import ./network { Buses, Crossover, DisplaySize, Line, Network, clock_text }
 import ./notices { Notice }
 import ./plan { LinePlan, Plan, Status }
 import ./rules
@@ -181,11 +182,15 @@ fn blockage_row(subway: Network, blockage: Blockage) -> Html {
   "<tr><td>{line.name}</td><td>{place}</td><td>{layout.power_text(subway, blockage)}</td></tr>\n"
 }
 
-pub fn messages(stations: [Notice]) -> Text {
+pub fn messages(stations: [Notice], display_size: DisplaySize?) -> Text {
   var writer = csv.Writer.for_people(',')
-  writer.write_row(["station", "status", "message"])
+  var headings: List<Text> = ["station", "status", "message"]
+  if display_size is not none { headings.push("display") }
+  writer.write_row(headings)
   for notice in stations {
-    writer.write_row([notice.station, notice.status.name, notice.message()])
+    var row: List<Text> = [notice.station, notice.status.name, notice.message()]
+    if display_size is some(size) { row.push(display.text_for(notice, size)) }
+    writer.write_row(row)
   }
 
   "\u{feff}" + writer.take_text()  // Without this mark, Excel garbles letters such as é.

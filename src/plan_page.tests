@@ -66,7 +66,7 @@ test "a name can't add markup to a page" {
 
 test "a name can't put a formula in the file of messages" {
   notice = Notice { station: "=1+1", status: :closed, advice: [] }
-  expect csv.rows(messages([notice]), ',')[1][0] == "'=1+1"
+  expect csv.rows(messages([notice], none), ',')[1][0] == "'=1+1"
 }
 
 test "the page and the file list each station once, with its status and message" (
@@ -77,7 +77,7 @@ test "the page and the file list each station once, with its status and message"
   place: Place = :at(Int(stop) % subway.lines[0].stops.size)
   stations =
     notices.for_plan(subway, plan.respond(subway, Blockage { line: 0, place, power: :off }))
-  expect csv.rows(messages(stations), ',')[1..] == stations.map(notice => cells(notice))
+  expect csv.rows(messages(stations, none), ',')[1..] == stations.map(notice => cells(notice))
 
   rows = page_for(subway, place).lines()
   for notice in stations {
@@ -92,5 +92,5 @@ fn cells(notice: Notice) -> List<Text> { [notice.station, notice.status.name, no
 
 test "a file of messages tells a spreadsheet that it's UTF-8" {
   notice = Notice { station: "Café", status: :closed, advice: [] }
-  expect messages([notice]).starts_with("\u{feff}station,status,message\r\nCafé,closed,")
+  expect messages([notice], none).starts_with("\u{feff}station,status,message\r\nCafé,closed,")
 }
