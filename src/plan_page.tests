@@ -94,3 +94,36 @@ test "a file of messages tells a spreadsheet that it's UTF-8" {
   notice = Notice { station: "Café", status: :closed, advice: [] }
   expect messages([notice], none).starts_with("\u{feff}station,status,message\r\nCafé,closed,")
 }
+
+// Returns a notice's row as it's read from a file of messages.
+fn row_in_file(notice: Notice, size: DisplaySize?) -> List<Text> {
+  csv.rows(messages([notice], size), ',')[1]
+}
+
+test "the apostrophe that stops a formula takes room on a display" {
+  running: Text = "Trains are running from this station."
+  long = " {"x".repeat(80)}."
+  notice = Notice { station: "A", status: :train, advice: [long, " Use Pier 1,+2 instead."] }
+  expect notice.message().char_count() == 142
+  expect row_in_file(notice, 143)[3] == "{running}{long} Use Pier 1,'+2 instead."
+  expect row_in_file(notice, 142)[3] == running + long
+}
+
+// Each of these means something to a spreadsheet or to a CSV file.
+const signs: List<Text> = [",", ";", "=", "+", "-", "@", "'", "\"", " ", ".", "5", "é", ",=", ";-"]
+
+test "whatever is in a name, a display cell fits and leaves the other cells alone" (
+  picks: List<u8>,
+) {
+  name = picks.first_items(8).map(pick => signs[Int(pick) % signs.size]).join("")
+  sentences: List<Text> = [" {"x".repeat(70)} {name}.", " {name} or {name}.", " Use {name}."]
+  notice = Notice { station: name, status: :train, advice: sentences }
+  plain = row_in_file(notice, none)
+  cuts =
+    [0, 1, 2, 3].map(kept => row_in_file(Notice { ..notice, advice: sentences[..kept] }, none)[2])
+  for size in 120..=max(120, plain[2].char_count()) {
+    row = row_in_file(notice, size)
+    expect row[..3] == plain
+    expect row[3] == cuts.last_where(cut => cut.char_count() <= size)
+  }
+}
