@@ -15,7 +15,16 @@ pub fn Notice.message(self) -> Text {
 }
 
 // The message, with only this many sentences of its advice.
-pub fn Notice.cut_after(self, kept: Int) -> Text { opening(@status) + @advice[..kept].join("") }
+pub fn Notice.cut_after(self, kept: Int) -> Text {
+  claim result == @whole_sentences(kept)
+
+  opening(@status) + @advice[..kept].join("")
+}
+
+// The sentences that give the status, and then this many of the advice, each of them whole.
+pub spec fn Notice.whole_sentences(self, kept: Int) -> [u8] {
+  opening(@status).bytes + @advice.first_items(max(kept, 0)).join("")
+}
 
 table opening(status: Status) -> Text {
   :train  => "Trains are running from this station."
