@@ -64,7 +64,6 @@ fn advice_that_fits(notice: Notice, size: DisplaySize) -> Int {
         notice.whole_sentences(more).char_count() > size
       } by {
         joins_grow(notice.advice, kept + 1, more)
-        counts_add(notice.whole_sentences(0), notice.advice[..more].join(""))
       }
 
       return kept
@@ -86,8 +85,5 @@ proof fn joins_grow(sentences: [Text], fewer: Int, more: Int) {
   claim sentences[..more].join("").starts_with(sentences[..fewer].join(""))
   claim sentences[..more].join("").char_count() >= sentences[..fewer].join("").char_count()
 
-  if fewer < more {
-    joins_grow(sentences, fewer, more - 1)
-    counts_add(sentences[..more - 1].join(""), sentences[more - 1])
-  }
+  if fewer < more { joins_grow(sentences, fewer, more - 1) }
 }
