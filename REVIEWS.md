@@ -101,3 +101,60 @@ These follow the ticket or NOTES.md, but could hurt a user.
 
 A folder that belonged to a group that the user isn't in was refused with "access is denied", and
 left whole. Replacing a folder dropped its setgid and sticky bits.
+
+## 2027-01-09, a second look, at 62e2967
+
+No new bug. The code hasn't changed since the review above, so its two bugs are still open.
+
+Bug 2 has more cases, each accepted as two sections: `Piața` with `Piaţa` (a comma below, or a
+cedilla), `Οδός` with `ΟΔΟΣ` (Greek capitals drop the accent), `"Anne's"` with `"Anne′s"` (a prime),
+and `کرج` with `كرج` (the Persian and the Arabic kaf).
+
+### For the owner to decide
+
+An owner could have wanted each of these, but they could hurt a user. The worst come first.
+
+- **An express that shares a local line's track isn't noticed.** Local is A, B, C and Express is
+  A, C, all with `power P1`. The file is accepted, and with Local blocked between A and B, the page
+  says "Normal service: Express". Lines may not share track, but that's only refused where both
+  have the same two stations in a row. Should this need `separate yes` too?
+- **A page can't tell two crossovers at one station apart.** Give B `crossover turn 6 from before`
+  and `crossover turn 6 berths 2`. A service every 4:00 reverses at "B: crossover in the station,
+  6:00 to turn", and a single track begins at "B: crossover in the station". Those words fit both
+  crossovers, and only the second can do either job. Should crossovers have names?
+- **A file of messages has no edition.** Add a crossover at Riverton's Cargo Village, and plan 9
+  changes from no trains beyond Fairground to none beyond Cargo Village. Nothing in a saved copy of
+  `messages-9.csv` says which playbook it's from, and it's what goes on the displays.
+- **An unusual space or line ending can hide part of a row.** In `station C bus-stop no`, make the
+  last two spaces no-break or full-width ones. The station is then called "C bus-stop no", buses
+  call there, and its passengers are told to take them. And a comment that ends in a lone carriage
+  return swallows the next row, such as a crossover. Both exit 0. Should they be refused?
+- **Two different stations with one name become an interchange.** With a Western on Red and another
+  on Blue, the closed one's message opens "Trains are running from this station." The index has a
+  table of shared sections, but none of interchanges, where a planner would see this.
+- **Spares just past the last crossover are never used.** Take a line every 10 minutes, with
+  crossovers of `turn 2` at A and B, `run 3` between them, and `spares 2` at C. Blocked between C
+  and D, it gets "No trains can run" and 9 buses, though the spares have open track to B.
+- **No page says that its trains are counted for evenly spaced, normal service.** Only README.md
+  does. A piece may need every train that's counted, and has no other plan if one is late.
+
+### What else was tried, and held
+
+- 300 random networks, with 28,788 blockages, each against its mirror image with the lines in
+  reverse order. Services, intervals, trains, buses, single tracks and statuses were the same. No
+  station was worse served with one more spare, or better served with the power off. No two pages
+  gave the same answer, and each page's messages were those in its file.
+- Riverton's playbook from three earlier versions, one of them with no list of files. Each was
+  replaced, and refused while it held a hand-written plan. The last two versions' files are the
+  same as today's, but for the edition.
+- Thirty ways to name the folder, including newlines, bytes that aren't UTF-8 and 255 characters.
+  Each was refused, or kept a hand-written plan safe. A link with a slash after it, the working
+  folder, a pipe and the network's own file were refused as the folder.
+- A limit on file size, and SIGINT, SIGTERM and SIGHUP while writing. The old playbook stayed. A
+  signal leaves a hidden `.partial-tree-of-NAME`, here of 400 MB, until the next run.
+- Times at their limits and in odd forms, and station names that look like numbers or formulas.
+- 28 lines of 66 stations, with single tracks and displays, took 40 seconds, 200 MB of memory and
+  4.4 GB of disk.
+
+Replacing a folder drops its extended attributes, and makes a read-only one writable. The pages
+weren't seen in a browser, nor the messages in a spreadsheet.
