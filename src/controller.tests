@@ -83,13 +83,18 @@ fn links_to_plans(subway: Network, number: Int, line_page: Str) -> Map<Blockage,
   links
 }
 
-// Returns the rows of the page that the first line's index gives in this row and column.
-pub fn page_for_row(folder: Str, place: Str, heading: Str) -> List<Text> {
+// Returns the HTML that the first line's index has in this row and column.
+pub fn cell_for_row(folder: Str, place: Str, heading: Str) -> Text {
   rows = opened(folder, "./line-1.html").lines().map(row => Text(row))
   headings = rows.first_where(row => row.starts_with("<thead>")) else panic("there's a table")
   column = as_read(headings).split_text(" | ").list().find(heading) else panic("no such column")
   row = rows.first_where(row => as_read(row).starts_with("{place} | ")) else panic("no such row")
-  rows_as_read(opened(folder, link_in(row.split_text("</td><td>").list()[column]).target))
+  row.split_text("</td><td>").list()[column]
+}
+
+// Returns the rows of the page that this cell leads to first.
+pub fn page_for_row(folder: Str, place: Str, heading: Str) -> List<Text> {
+  rows_as_read(opened(folder, link_in(cell_for_row(folder, place, heading)).target))
 }
 
 fn check_page(subway: Network, folder: Str, visit: Visit) {

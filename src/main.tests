@@ -4,7 +4,8 @@ import sim
 import server/scenarios {
   CommandResult, check_all_or_nothing, check_concurrent, read_file, run_command, write_file,
 }
-import ./controller { look_up_every_blockage, page_for_row }
+import ./controller { cell_for_row, look_up_every_blockage, page_for_row }
+import ./model_pages { as_read }
 import ./samples { file_text, five_stations, random_network, riverton, riverton_text }
 
 const tiny: Str = """
@@ -132,6 +133,30 @@ test "a one-way crossover is passed over, and a tie goes to the first listed" wi
       expect page_for_row("out", place, "Only the track to E")
         .any(row => row.ends_with("| A: crossover in the station; D: crossover in the station"))
     }
+  })
+}
+
+test "a stretch that ends at a terminal also leads to the plan for both tracks" with scenarios {
+  with_tool(() => {
+    expect written(five_stations.replace("single-track 12", "single-track 16"))
+      == "Wrote 16 plans for 60 blockages"
+    expect as_read(cell_for_row("out", "between A and C", "Only the track to A"))
+      == "Plan 8, or Plan 2 if the platform at A is blocked too"
+    expect page_for_row("out", "between A and C", "Only the track to A")
+      .has("Red | between A and C, only the track to A, with the platform at A clear | on")
+    expect_one_track("between C and E", "between B and E", "16:00 | 3")
+    expect as_read(cell_for_row("out", "between C and E", "Only the track to A"))
+      .ends_with(" if the platform at E is blocked too")
+  })
+}
+
+test "a stretch between both terminals names both" with scenarios {
+  with_tool(() => {
+    _ = written(five_stations.replace("single-track 12", "single-track 30"))
+    expect as_read(cell_for_row("out", "between A and E", "Only the track to E"))
+      .ends_with(", or Plan 3 if the platform at A or E is blocked too")
+    expect page_for_row("out", "between A and E", "Only the track to E")
+      .has("Red | between A and E, only the track to E, with the platforms at A and E clear | on")
   })
 }
 
