@@ -7,7 +7,7 @@ import ./model
 import ./model_messages { between, terminal }
 import ./model_pages { as_read, rows_as_read }
 import ./network { Line, Network, Track }
-import ./plan { Plan }
+import ./plan { LinePlan, Plan }
 
 data Link { target: Text, label: Text }
 
@@ -21,14 +21,17 @@ pub fn look_up_every_blockage(subway: Network, folder: Str) {
     ends = "from {line.stops[0].station} to {line.stops[line.stops.size - 1].station}"
     line_page = opened(folder, link_in(row_reading(index, "{line.name} line, {ends}")).target)
     expect rows_as_read(line_page)[1] == "{line.name} line"
-    for blockage, link in links_to_plans(subway, number, line_page) {
-      plan = model.answer(subway, blockage)
+    cells = cells_by_blockage(subway, number, line_page)
+    for blockage, cell in cells {
+      (link, plan) = (link_in(cell), model.answer(subway, blockage))
       edit visit = visits.get_or_insert(link.target, Visit { link, plan })
       expect visit.plan == plan and visit.link == link
       var place = place_words(line, blockage.place)
       if blockage.only is some(track) { place.add(", only the track to {terminal(line, track)}") }
       visit.blockages.push("{line.name} | {place} | {power_words(subway, blockage)}")
     }
+
+    look_up_blocked_platforms(line, cells, visits)
   }
 
   // Blockages with the same answer share a page, and the index lists each page once.
@@ -43,14 +46,15 @@ pub fn look_up_every_blockage(subway: Network, folder: Str) {
 
 const power_off_note: Text = "With the power off, the plan under Power is switched off applies, even if only one track is blocked."
 
-fn links_to_plans(subway: Network, number: Int, line_page: Str) -> Map<Blockage, Link> {
+// Returns the HTML of each blockage's cell.
+fn cells_by_blockage(subway: Network, number: Int, line_page: Str) -> Map<Blockage, Text> {
   line = subway.lines[number]
   _ = row_reading(line_page, "Choose the station at the blockage's {line.stops[0].station} end:")
   tracks: List<Track> = if line.sharing is none { [] } else { [:to_first, :to_last] }
   track_headings = tracks.map(track => " | Only the track to {terminal(line, track)}").join("")
   expect rows_as_read(line_page).has(power_off_note) == (line.sharing is not none)
 
-  var links = Map<Blockage, Link>()
+  var found = Map<Blockage, Text>()
   for first, stop in line.stops {
     anchor = link_in(row_reading(line_page, stop.station)).target.trim_prefix("#")
     onward = line_page.cut_text("<h2 id='{anchor}'>").1 else panic("the link leads nowhere")
@@ -68,19 +72,52 @@ fn links_to_plans(subway: Network, number: Int, line_page: Str) -> Map<Blockage,
       (on, off) = (link_in(cells[1]), link_in(cells[2]))
       dead = power_words(subway, without_power)
       var words = "{place_words(line, place)} | {on.label} | {off.label} ({dead})"
-      links[with_power] = on
-      links[without_power] = off
+      found[with_power] = cells[1]
+      found[without_power] = cells[2]
       for at, track in tracks {
         link = link_in(cells[3 + at])
         words.add(" | {link.label}")
-        links[Blockage { ..with_power, only: track }] = link
+        found[Blockage { ..with_power, only: track }] = cells[3 + at]
       }
 
       expect as_read(row) == words
     }
   }
 
-  links
+  found
+}
+
+// Blocks each run of platforms with the track between them, in each column, and does as the line's
+// page says. No train may then be sent into any of those platforms.
+fn look_up_blocked_platforms(line: Line, cells: Map<Blockage, Text>, visits: Map<Text, Visit>) {
+  for listed, _ in cells {
+    :between(first, last) = listed.place else continue
+    for (from, to) in [(first, last), (first + 1, last), (first, last - 1)] {
+      wider: Place = :between(max(from - 1, 0), min(to + 1, line.tunnels.size))
+      cell = cells.get(Blockage { ..listed, place: wider }) else panic("every stretch has a row")
+      link = link_to_follow(cell, line.stops[from..=to].map(stop => stop.station))
+      plan = (visits.get(link.target) else panic("it leads to a plan")).plan.lines[listed.line]
+      for stop in from..=to { expect not sends_trains_into(plan, stop, listed.only) }
+    }
+  }
+}
+
+// A cell may end with another plan, for when a platform that it names is blocked too.
+fn link_to_follow(cell: Str, blocked_stations: [Text]) -> Link {
+  other = cell.cut_text(", or ").1 else return link_in(cell)
+  condition = as_read(other).trim_suffix(" is blocked too")
+  names = condition.cut_text(" if the platform at ").1 else panic("it says when")
+  applies = names.split_text(" or ").any(name => blocked_stations.any(station => station == name))
+  link_in(if applies { other } else { cell })
+}
+
+// `track` is the platform's, or none for either of the stop's platforms.
+fn sends_trains_into(plan: LinePlan, stop: Int, track: Track?) -> Bool {
+  if plan.one_track is some(single) and single.stretch.first < stop < single.stretch.last {
+    return track is none or track == single.open
+  }
+
+  plan.services.any(service => service.first.stop <= stop <= service.last.stop)
 }
 
 // Returns the HTML that the first line's index has in this row and column.
