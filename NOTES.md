@@ -8,7 +8,8 @@
   change the `message` column.
 
 ## Rules that must always hold
-1. No train is sent onto track that's blocked or has no power, even to turn around.
+1. No train is sent onto track that's blocked or has no power, even to turn around. No page leads to
+   a plan that sends trains into a blocked platform.
 2. Trains only reverse at a crossover that allows it, and no more often than it can turn them.
 3. A plan never needs more trains than are available, and has enough for the frequency it promises,
    waits included.
@@ -31,6 +32,8 @@
 - Trains pass a blockage of one track on the other, along the shortest stretch that has a usable
   crossover at each end. With no such stretch, no train, or an interval over the line's limit, the
   blockage gets the plan for both tracks with the power on. So a blocked terminal always does.
+- A stretch with a terminal's platform has no row of its own, and isn't counted as a blockage. The
+  page for both tracks lists it as that stretch, with the power on.
 - A crossover in an end tunnel of a single track is taken to be clear, since a train that's only
   caught there can be moved off it.
 - A service on one track counts on the trains of normal service and the spares, and not on any more

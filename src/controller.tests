@@ -28,6 +28,12 @@ pub fn look_up_every_blockage(subway: Network, folder: Str) {
       expect visit.plan == plan and visit.link == link
       var place = place_words(line, blockage.place)
       if blockage.only is some(track) { place.add(", only the track to {terminal(line, track)}") }
+      match terminals_at_risk(line, blockage.place, plan.lines[number]) {
+        [one] => place.add(", with the platform at {one} clear")
+        [first, last] => place.add(", with the platforms at {first} and {last} clear")
+        else => {}
+      }
+
       visit.blockages.push("{line.name} | {place} | {power_words(subway, blockage)}")
     }
 
@@ -44,6 +50,18 @@ pub fn look_up_every_blockage(subway: Network, folder: Str) {
   }
 }
 
+// The terminals at which a stretch ends, if its plan works on one track.
+fn terminals_at_risk(line: Line, place: Place, plan: LinePlan) -> List<Text> {
+  var names = List<Text>()
+  if plan.one_track is not none and place is :between(first, last) {
+    if first == 0 { names.push(terminal(line, :to_first)) }
+    if last == line.stops.size - 1 { names.push(terminal(line, :to_last)) }
+  }
+
+  names
+}
+
+const terminal_note: Text = "A terminal has no station beyond it. If its platform is blocked too, take the stretch that ends there, and always use the plan for both tracks. Where a cell gives two plans, that's the second."
 const power_off_note: Text = "With the power off, the plan under Power is switched off applies, even if only one track is blocked."
 
 // Returns the HTML of each blockage's cell.
@@ -52,7 +70,9 @@ fn cells_by_blockage(subway: Network, number: Int, line_page: Str) -> Map<Blocka
   _ = row_reading(line_page, "Choose the station at the blockage's {line.stops[0].station} end:")
   tracks: List<Track> = if line.sharing is none { [] } else { [:to_first, :to_last] }
   track_headings = tracks.map(track => " | Only the track to {terminal(line, track)}").join("")
-  expect rows_as_read(line_page).has(power_off_note) == (line.sharing is not none)
+  for note in [terminal_note, power_off_note] {
+    expect rows_as_read(line_page).has(note) == (line.sharing is not none)
+  }
 
   var found = Map<Blockage, Text>()
   for first, stop in line.stops {
@@ -75,9 +95,13 @@ fn cells_by_blockage(subway: Network, number: Int, line_page: Str) -> Map<Blocka
       found[with_power] = cells[1]
       found[without_power] = cells[2]
       for at, track in tracks {
-        link = link_in(cells[3 + at])
-        words.add(" | {link.label}")
-        found[Blockage { ..with_power, only: track }] = cells[3 + at]
+        (one_track, cell) = (Blockage { ..with_power, only: track }, cells[3 + at])
+        found[one_track] = cell
+        words.add(" | {link_in(cell).label}")
+        names = terminals_at_risk(line, place, model.answer(subway, one_track).lines[number])
+        if names.is_empty() { continue }
+        words.add(", or {on.label} if the platform at {names.join(" or ")} is blocked too")
+        expect link_to_follow(cell, names) == on
       }
 
       expect as_read(row) == words

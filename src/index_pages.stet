@@ -61,7 +61,7 @@ pub fn line_page(frame: Frame, book: Playbook, number: Int) -> Text {
   var jumps = List<Html>(), tables = List<Html>()
   for places in blockage.places(line).chunks_by(place => place.first_stop()) {
     stop = places[0].first_stop()
-    rows = places.map(place => place_row(book.subway, plan_of, number, place))
+    rows = places.map(place => place_row(book, plan_of, number, place))
     jumps.push("<li><a href='#stop-{stop + 1}'>{line.station(stop)}</a></li>\n")
     tables.push("<h2 id='stop-{stop + 1}'>At or from {line.station(stop)}</h2>\n")
     tables.push(grid(headings.map(heading => heading[..]), rows))
@@ -87,25 +87,40 @@ fn lone_tracks(line: Line) -> List<Track> {
 fn one_track_note(line: Line) -> Html {
   if line.sharing is none { return "" }
   """
+    <p>A terminal has no station beyond it. If its platform is blocked too, take the stretch that ends there, and <strong>always use the plan for both tracks</strong>. Where a cell gives two plans, that's the second.</p>
     <p>If only one track is blocked and the power stays on, use the column that names the <strong>blocked</strong> track. Where trains can't share the other, it leads to the plan for both tracks.</p>
     <p>With the power off, the plan under <em>Power is switched off</em> applies, even if only one track is blocked.</p>
 
     """
 }
 
-fn place_row(subway: Network, plan_of: Map<Blockage, Int>, line: Int, place: Place) -> Html {
+fn place_row(book: Playbook, plan_of: Map<Blockage, Int>, line: Int, place: Place) -> Html {
+  subway = book.subway
   with_power = Blockage { line, place, power: :on }
   without_power = Blockage { line, place, power: :off }
   (on, off) = (link_for(plan_of, with_power), link_for(plan_of, without_power))
   name = layout.place_text(subway.lines[line], place)
-  var lone = List<Html>()
-  for track in lone_tracks(subway.lines[line]) {
-    lone.push("<td>{link_for(plan_of, Blockage { ..with_power, only: track })}</td>")
-  }
+  lone = lone_tracks(subway.lines[line])
+    .map(track => lone_track_cell(book, plan_of, Blockage { ..with_power, only: track }))
 
   "<tr><td>{name}</td><td>{on}</td><td>{off} ({layout.power_text(subway, without_power)})</td>{lone}</tr>\n"
 }
 
+fn lone_track_cell(book: Playbook, plan_of: Map<Blockage, Int>, blocked: Blockage) -> Html {
+  line = book.subway.lines[blocked.line]
+  number = plan_for(plan_of, blocked)
+  terminals = book.plans[number].lines[blocked.line].terminals_needed(line, blocked.place)
+  if terminals.is_empty() { return "<td>{layout.plan_link(number)}</td>" }
+
+  both_tracks = link_for(plan_of, Blockage { ..blocked, only: none })
+  names = terminals.map(stop => line.station(stop)).join(" or ")
+  "<td>{layout.plan_link(number)}, or {both_tracks} if the platform at {names} is blocked too</td>"
+}
+
 fn link_for(plan_of: Map<Blockage, Int>, blocked: Blockage) -> Html {
-  layout.plan_link(plan_of.get(blocked) else panic("every blockage has a plan"))
+  layout.plan_link(plan_for(plan_of, blocked))
+}
+
+fn plan_for(plan_of: Map<Blockage, Int>, blocked: Blockage) -> Int {
+  plan_of.get(blocked) else panic("every blockage has a plan")
 }

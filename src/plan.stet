@@ -1,5 +1,5 @@
 // The answer to a blockage: what runs on each line.
-import ./blockage { Blockage }
+import ./blockage { Blockage, Place }
 import ./buses { Route }
 import ./network { Line, Network, Track }
 import ./rules
@@ -70,6 +70,14 @@ pub fn LinePlan.is_normal(self, line: Line) -> Bool {
 pub fn LinePlan.shared_platform(self, stop: Int) -> Track? {
   single = try @one_track
   if single.stretch.first < stop < single.stretch.last { single.open } else { none }
+}
+
+// The terminals whose platforms have to be clear for this plan to answer a blockage of this place.
+// Elsewhere, a blocked platform lies within a longer stretch, which has its own plan.
+pub fn LinePlan.terminals_needed(self, line: Line, place: Place) -> List<Int> {
+  :between(first, last) = place else return []
+  if @one_track is none { return [] }
+  [first, last].filter(stop => stop == 0 or stop == line.tunnels.size)
 }
 
 // Nobody is told that a line is running normally when it has lost track, or the other way around.

@@ -44,7 +44,7 @@ pub fn page(
     {sections}<h2>Stations</h2>
     <p>The same messages, with a row for each station: <a href="./{layout.messages_file(number)}">{layout.messages_file(number)}</a></p>
     {station_table(stations)}<h2 id="blockages">Blockages that this plan answers</h2>
-    {grid(["Line", "Blocked", "Power"], answers.map(blockage => blockage_row(subway, blockage)))}
+    {grid(["Line", "Blocked", "Power"], answers.map(blockage => blockage_row(subway, plan, blockage)))}
     """)
 }
 
@@ -175,10 +175,18 @@ fn station_table(stations: [Notice]) -> Html {
   grid(["Station", "Status", "Message"], rows)
 }
 
-fn blockage_row(subway: Network, blockage: Blockage) -> Html {
+fn blockage_row(subway: Network, plan: Plan, blockage: Blockage) -> Html {
   line = subway.lines[blockage.line]
   var place = layout.place_text(line, blockage.place)
   if blockage.only is some(track) { place.add(", only {layout.track_text(line, track)}") }
+
+  terminals = plan.lines[blockage.line].terminals_needed(line, blockage.place)
+  if not terminals.is_empty() {
+    platforms: Str = if terminals.size == 1 { "platform" } else { "platforms" }
+    names = terminals.map(stop => line.station(stop)).join(" and ")
+    place.add(", with the {platforms} at {names} clear")
+  }
+
   "<tr><td>{line.name}</td><td>{place}</td><td>{layout.power_text(subway, blockage)}</td></tr>\n"
 }
 

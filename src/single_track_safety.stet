@@ -55,6 +55,30 @@ pub proof fn no_train_enters_the_blocked_track(
   }
 }
 
+// The blockage reaches this terminal, whose platform may be blocked too. A plan either says that it
+// needs that platform or keeps trains out of it, and a plan for both tracks always keeps them out.
+pub proof fn no_train_enters_a_blocked_terminal(
+  subway: Network,
+  blocked: Blockage,
+  plan: LinePlan,
+  terminal: Int,
+) {
+  require rules.is_possible(subway, blocked)
+  require rules.is_sound_line_plan(subway, blocked, blocked.line, plan)
+
+  spec line = subway.lines[blocked.line]
+
+  require terminal == 0 or terminal == line.tunnels.size
+  require match blocked.place {
+    :at(stop) => stop == terminal
+    :between(first, last) => first == terminal or last == terminal
+  }
+
+  claim (rules.stop_status(line, plan, terminal) == :train)
+    == plan.terminals_needed(line, blocked.place).has(terminal)
+  claim if blocked.only is none { rules.stop_status(line, plan, terminal) != :train }
+}
+
 // Passengers go to the platform that they're told to, or else to their usual one.
 pub proof fn nobody_is_sent_to_a_closed_platform(
   subway: Network,
