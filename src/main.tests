@@ -206,7 +206,11 @@ fn with_options(options: Str) -> Text {
 // Writes a network's playbook, and returns the rows of its messages for a blockage of this place.
 fn messages_for(text: Str, place: Str) -> List<List<Text>> {
   expect written(text) == "Wrote 6 plans for 30 blockages"
-  number = page_for_row("out", place, "Power stays on")[1].trim_prefix("Plan ")
+  messages_for_row(place, "Power stays on")
+}
+
+fn messages_for_row(place: Str, heading: Str) -> List<List<Text>> {
+  number = page_for_row("out", place, heading)[1].trim_prefix("Plan ")
   csv.rows(read_file("out/messages-{number}.csv") else panic("a plan has messages"), ',')
 }
 
@@ -250,6 +254,50 @@ test "a large display has the whole message, and no display adds no column" with
     rows = messages_for(with_options("display 1000000"), "between B and C")
     expect rows[1..].all(row => row[3] == row[2])
     expect messages_for(with_options(""), "between B and C") == rows.map(row => copy row[..3])
+  })
+}
+
+const four_stations: Str = """
+  network N display 160
+  buses every 5 turn 3
+  line Red every 4 trains 8 single-track 20 margin 1
+  station A
+  crossover turn 4
+  tunnel run 2 bus 5 power P
+  station B
+  crossover turn 4
+  tunnel run 2 bus 5 power P
+  station C
+  tunnel run 2 bus 5 power P
+  station D
+  crossover turn 4
+  """
+
+// Writes a network's playbook, and returns what a station's display shows for one cell's plan.
+fn display_at(station: Str, text: Str, place: Str, heading: Str) -> Text {
+  _ = written(text)
+  rows = messages_for_row(place, heading)
+  (rows.first_where(row => row[0] == station) else panic("every station has a row"))[3]
+}
+
+test "a display says which platform to use" with scenarios {
+  with_tool(() => {
+    expect display_at("C", four_stations, "at C", "Only the track to A")
+      == "Trains are running from this station. "
+        + "Red line trains in both directions use the platform for trains to D."
+  })
+}
+
+test "a display with no room for the platform is a mistake, and nothing is written" with scenarios {
+  with_tool(() => {
+    text = four_stations.replace("Red", "Piccadilly").replace("station D", "station Northwood")
+    write_file("net.txt", "# A comment\n" + text.replace("display 160", "display 120"))
+    expect run_command("net.txt out")
+      == refusal(1, "net.txt:2: display has to be at least 121, to say which platform to use")
+    expect read_file("out/index.html") is none
+
+    shown = display_at("C", text.replace("160", "121"), "at C", "Only the track to A")
+    expect shown.ends_with("for trains to Northwood.") and shown.char_count() == 121
   })
 }
 
