@@ -48,3 +48,21 @@ test "every display text is the model's, on both sides of each cut" (seed: u32) 
     }
   }
 }
+
+test "a station with a closed platform says which to use, on a display of any size" (seed: u32) {
+  set_time_limit(120s)
+  subway = random_network(seed)
+  size: DisplaySize = 120 + Int(seed) % 100
+  for each_plan in Playbook(subway).plans {
+    for number, line in subway.lines {
+      single = each_plan.lines[number].one_track else continue
+      inside = line.stops[single.stretch.first + 1..single.stretch.last]
+      open = "the platform for trains to {model_messages.terminal(line, single.open)}."
+      for notice in notices.for_plan(subway, each_plan) {
+        if inside.all(stop => stop.station != notice.station) { continue }
+        expect text_for(notice, size)
+          .contains(" {line.name} line trains in both directions use {open}")
+      }
+    }
+  }
+}
