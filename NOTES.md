@@ -1,11 +1,7 @@
 # Notes
 
 ## Open questions about the spec
-- **Should a display keep the sentence that says which platform to use?** Inside a single track it
-  comes after the news of that track, so a display of 160 characters always loses it, and passengers
-  may wait at their usual platform. Here sentences are dropped from the end, as the ticket says, and
-  a display that names no platform isn't taken to break rule 9. Putting that sentence earlier would
-  change the `message` column.
+None.
 
 ## Rules that must always hold
 1. No train is sent onto track that's blocked or has no power, even to turn around. No page leads to
@@ -20,9 +16,9 @@
 7. Writing a playbook never leaves half of one, and never removes anybody else's files. Nobody else
    may write to the folder during a run, and the program has no access to the folder's parent.
 8. Trains going opposite ways are never on a single track together, or closer than the margin.
-9. Nobody is sent to a closed platform.
+9. Nobody is sent to a closed platform, even by a display.
 10. A display text is never longer than the display.
-11. A display text never stops in the middle of a sentence.
+11. A display text is whole sentences of its message, in order.
 
 ## Other rules that a user would notice
 - Each line has its own two tracks between two terminals. A file that suggests otherwise is refused.
@@ -69,8 +65,7 @@
 - A messages file is for spreadsheets. It's UTF-8 with a byte-order mark, and a cell that would run
   as a formula gets an apostrophe in front. So does such a part of a cell after a comma or a
   semicolon, as in the name `Pier 1,+2`.
-- If the network has `display`, a messages file has a fourth column, with each message less as few
-  whole sentences from its end as make it fit. It always keeps those that give the station's status.
+- A display's size is checked against the plans last, so any other mistake is reported first.
 - A display text is measured in code points, as its cell reads, so those apostrophes count.
 - Plans are renumbered when the network changes. Each page shows an edition, taken from the network
   file's bytes and from the plans, so that old printouts can be told from new ones.

@@ -1,7 +1,7 @@
 import ./model_messages
 import ./plan { Status }
-import ./playbook { Playbook }
-import ./samples { random_network }
+import ./network_file
+import ./samples { file_text, random_network }
 
 const running: Text = "Trains are running from this station."
 
@@ -9,7 +9,8 @@ const running: Text = "Trains are running from this station."
 fn sentence_of(size: Int, letter: Str = "x") -> Text { " {letter.repeat(size - 2)}." }
 
 fn shown(advice: [Text], size: DisplaySize) -> Text {
-  text_for(Notice { station: "A", status: :train, advice: copy advice }, size)
+  sentences = advice.map(text => Sentence { text })
+  text_for(Notice { station: "A", status: :train, advice: sentences }, size)
 }
 
 test "a message that just fits is kept whole, however many bytes it has" {
@@ -29,7 +30,7 @@ test "a short sentence is dropped along with a long one before it" {
 
 test "the smallest display still gives the whole status" {
   status = each(Status.all)
-  notice = Notice { station: "A", status, advice: [sentence_of(200)] }
+  notice = Notice { station: "A", status, advice: [Sentence { text: sentence_of(200) }] }
   expect text_for(notice, 120) == Notice { ..notice, advice: [] }.message()
 }
 
@@ -39,11 +40,11 @@ test "every display text is the model's, on both sides of each cut" (seed: u32) 
   plans = Playbook(subway).plans
   each_plan = plans[Int(seed) % plans.size]
   for notice in notices.for_plan(subway, each_plan) {
-    sentences = model_messages.sentences(subway, each_plan, notice.station)
-    for kept in 1..=sentences.size {
-      exact = sentences[..kept].join(" ").char_count()
+    texts = model_messages.shortenings(subway, each_plan, notice.station)
+    for text in texts {
+      exact = text.char_count()
       for size in [exact - 1, exact].filter_map(size => DisplaySize.of(size)) {
-        expect text_for(notice, size) == model_messages.display_text(sentences, size)
+        expect text_for(notice, size) == model_messages.display_text(texts, size)
       }
     }
   }
@@ -65,4 +66,19 @@ test "a station with a closed platform says which to use, on a display of any si
       }
     }
   }
+}
+
+test "the least size is the longest text that some display can't shorten" (seed: u32) {
+  set_time_limit(120s)
+  long_names = file_text(random_network(seed)).replace("\"L", "\"Hammersmith & Cité L")
+  book = Playbook(network_file.read(long_names))
+  var longest = 120
+  for each_plan in book.plans {
+    for station in model_messages.stations(book.subway) {
+      texts = model_messages.shortenings(book.subway, each_plan, station)
+      longest = max(longest, texts[texts.size - 1].char_count())
+    }
+  }
+
+  expect least_size(book) == longest
 }

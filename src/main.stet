@@ -5,6 +5,7 @@ import error
 import io
 import sha256
 import system
+import ./display
 import ./folder
 import ./network_file
 import ./playbook { Playbook }
@@ -26,11 +27,10 @@ const cannot_write: u8 = 3
 fn main() -> u8 {
   options = cli.read<Options>("subway-playbook") catch e { return cli.report(e) }
   text = io.read_text(options.network.path()) catch e { return report(cannot_read, e.unquoted()) }
-  subway = network_file.read(text) catch mistake {
+  book = playbook_for(text) catch mistake {
     return report(bad_network, "{options.network}:{mistake.row}: {mistake.message}")
   }
 
-  book = Playbook(subway)
   edition = edition_of(text, book)
   folder.save(options.out.path(), book, edition) catch e {
     return report(cannot_write, match e {
@@ -46,6 +46,18 @@ fn main() -> u8 {
     "Wrote {plans} for {book.entries.size.with_commas()} blockages to {options.out} (edition {edition})."
   )
   0
+}
+
+fn playbook_for(network_text: Str) -> Playbook {
+  book = Playbook(network_file.read(network_text))
+  size = book.subway.display else return book
+  least = display.least_size(book)
+  if size < least {
+    fail network_file.network_row(network_text)
+      .mistake("display has to be at least {least}, to say which platform to use")
+  }
+
+  book
 }
 
 // The plans count too, since another version of this program may answer the same file differently.

@@ -301,6 +301,17 @@ test "a display with no room for the platform is a mistake, and nothing is writt
   })
 }
 
+test "the least size counts the apostrophe that stops a formula" with scenarios {
+  with_tool(() => {
+    text = four_stations.replace("Red", "Piccadilly").replace("station D", `station "Pier 1,=2"`)
+    write_file("net.txt", text.replace("160", "121"))
+    expect run_command("net.txt out").stderr.contains("display has to be at least 122,")
+    write_file("net.txt", text.replace("160", "122"))
+    expect run_command("net.txt out").exit_code == 0
+    expect messages_for_row("at C", "Only the track to A")[3][3].ends_with(" to Pier 1,'=2.")
+  })
+}
+
 test "a display that's too small, or isn't a number, is a mistake" with scenarios {
   with_tool(() => {
     write_file("net.txt", with_options(each("display 119", "display wide")))

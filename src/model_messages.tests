@@ -57,11 +57,22 @@ pub fn message(subway: Network, plan: Plan, station: Str) -> Text {
   sentences(subway, plan, station).join(" ")
 }
 
-// Drops whole sentences from the end until the rest fits.
-pub fn display_text(whole: [Text], size: Int) -> Text {
-  var kept = copy whole
-  while kept.join(" ").char_list().size > size { _ = kept.pop() }
-  kept.join(" ")
+// A station's message, and then what's left each time that a display drops one more sentence.
+pub fn shortenings(subway: Network, plan: Plan, station: Str) -> List<Text> {
+  var kept = sentences(subway, plan, station)
+  var texts: List<Text> = [kept.join(" ")]
+  status_size = if status(subway, plan, station) == :train { 1 } else { 2 }
+  for at in reverse status_size..kept.size {
+    if kept[at].contains("use the platform") { continue }
+    _ = kept.remove(at)
+    texts.push(kept.join(" "))
+  }
+
+  texts
+}
+
+pub fn display_text(texts: [Text], size: Int) -> Text? {
+  texts.first_where(text => text.char_list().size <= size)
 }
 
 pub fn sentences(subway: Network, plan: Plan, station: Str) -> List<Text> {

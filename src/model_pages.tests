@@ -153,8 +153,8 @@ pub fn messages_file(subway: Network, plan: Plan) -> List<List<Text>> {
 
   var rows: List<List<Text>> = [["station", "status", "message", "display"]]
   for cells in message_cells(subway, plan) {
-    sentences = model_messages.sentences(subway, plan, cells[0])
-    rows.push(cells + [model_messages.display_text(sentences, size)])
+    texts = model_messages.shortenings(subway, plan, cells[0])
+    rows.push(cells + [model_messages.display_text(texts, size) else panic("it's too small")])
   }
 
   rows

@@ -7,11 +7,7 @@ import ./network {
 import ./statement { Mistake, Statement }
 
 pub fn read(text: Str) -> Network {
-  var statements = List<Statement>()
-  for index, row in text.trim_prefix("\u{feff}").lines() {
-    if statement.parse(index + 1, row) is some(parsed) { statements.push(parsed) }
-  }
-
+  statements = statements_in(text)
   heading = expected_at(statements, 0, :network)
   display = read_display(heading)
   buses = expected_at(statements, 1, :buses)
@@ -33,6 +29,18 @@ pub fn read(text: Str) -> Network {
   }
 
   subway
+}
+
+// The row that names the network, for a mistake in it that only the plans show.
+pub fn network_row(text: Str) -> Statement { expected_at(statements_in(text), 0, :network) }
+
+fn statements_in(text: Str) -> List<Statement> {
+  var statements = List<Statement>()
+  for index, row in text.trim_prefix("\u{feff}").lines() {
+    if statement.parse(index + 1, row) is some(parsed) { statements.push(parsed) }
+  }
+
+  statements
 }
 
 fn expected_at(statements: [Statement], at: Int, keyword: statement.Keyword) -> Statement {

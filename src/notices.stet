@@ -4,26 +4,49 @@ import ./network { Line, Network }
 import ./plan { LinePlan, Plan, Status }
 import ./rules
 
+// How long a display keeps a sentence, from the first to go. It never drops which platform to use.
+pub type Priority = background | platform
+
+// Its text begins with the space that parts it from the sentence before.
+pub data Sentence { text: Text, priority: Priority = :background }
+
 // The message's first sentences come from the status, so the two can't disagree. The advice is
 // kept a sentence at a time, since a full stop may be part of a name.
-pub data Notice { station: Text, status: Status, advice: List<Text> }
+pub data Notice { station: Text, status: Status, advice: List<Sentence> }
 
 pub fn Notice.message(self) -> Text {
   claim result.starts_with(rules.words_for(@status))
 
-  @cut_after(@advice.size)
+  @cut(:background, @advice.size)
 }
 
-// The message, with only this many sentences of its advice.
-pub fn Notice.cut_after(self, kept: Int) -> Text {
-  claim result == @whole_sentences(kept)
+// The message without its advice below this priority, or that of this priority from `at` onward.
+pub fn Notice.cut(self, priority: Priority, at: Int) -> Text {
+  claim result == @whole_sentences(priority, at)
 
-  opening(@status) + @advice[..kept].join("")
+  var text = opening(@status)
+  for position, sentence in @advice {
+    invariant text == opening(@status).bytes + kept_advice(@advice[..position], priority, at)
+
+    if Int(sentence.priority) > Int(priority) or (sentence.priority == priority and position < at) {
+      text.add(sentence.text)
+    }
+  }
+
+  text
 }
 
-// The sentences that give the status, and then this many of the advice, each of them whole.
-pub spec fn Notice.whole_sentences(self, kept: Int) -> [u8] {
-  opening(@status).bytes + @advice.first_items(max(kept, 0)).join("")
+// The sentences that give the status, and then some of the advice, each of them whole and in order.
+pub spec fn Notice.whole_sentences(self, priority: Priority, at: Int) -> [u8] {
+  opening(@status).bytes + kept_advice(@advice, priority, at)
+}
+
+pub spec fn kept_advice(advice: [Sentence], priority: Priority, at: Int) -> [u8] {
+  last = advice.last() else return []
+  is_dropped =
+    Int(last.priority) < Int(priority) or (last.priority == priority and advice.size > at)
+  kept_advice(advice[..advice.size - 1], priority, at)
+    + if is_dropped { [] } else { last.text.bytes }
 }
 
 table opening(status: Status) -> Text {
@@ -102,8 +125,8 @@ fn line_stations_with(line: Line, plan: LinePlan, status: Status) -> Set<Text> {
 
 // A station hears all about its own lines, and then only where other lines have no trains or one
 // track.
-fn advice_by_station(subway: Network, plan: Plan) -> Map<Text, List<Text>> {
-  var advice = Map<Text, List<Text>>()
+fn advice_by_station(subway: Network, plan: Plan) -> Map<Text, List<Sentence>> {
+  var advice = Map<Text, List<Sentence>>()
   for number, line in subway.lines {
     line_plan = plan.lines[number]
     news = line_news(line, line_plan) + bus_news(line, line_plan, subway.buses.interval)
@@ -130,31 +153,36 @@ fn advice_by_station(subway: Network, plan: Plan) -> Map<Text, List<Text>> {
   advice
 }
 
-// Each sentence of advice begins with the space that parts it from the one before.
-fn platform_news(line: Line, plan: LinePlan, stop: Int) -> List<Text> {
-  if plan.is_normal(line) { return [" The {line.name} line is running normally."] }
+fn platform_news(line: Line, plan: LinePlan, stop: Int) -> List<Sentence> {
+  if plan.is_normal(line) {
+    return [Sentence { text: " The {line.name} line is running normally." }]
+  }
+
   if plan.services.first_where(service => service.calls_at(stop)) is some(service) {
     ends = between(line, service.first.stop, service.last.stop)
-    return [" {line.name} line trains from here only run {ends}, {how_often(service.interval)}."]
+    text = " {line.name} line trains from here only run {ends}, {how_often(service.interval)}."
+    return [Sentence { text }]
   }
 
   if plan.status(line, stop) == :bus {
-    return [" For the {line.name} line, take the bus from here."]
+    return [Sentence { text: " For the {line.name} line, take the bus from here." }]
   }
 
-  [" The {line.name} line doesn't serve this station."] + nearest_news(line, plan, stop)
+  text = " The {line.name} line doesn't serve this station."
+  [Sentence { text }] + nearest_news(line, plan, stop)
 }
 
-fn shared_platform_news(line: Line, plan: LinePlan, stop: Int) -> List<Text> {
+pub fn shared_platform_news(line: Line, plan: LinePlan, stop: Int) -> List<Sentence> {
   track = plan.shared_platform(stop) else return []
   platform = "the platform for trains to {line.destination(track)}"
-  [" {line.name} line trains in both directions use {platform}."]
+  text = " {line.name} line trains in both directions use {platform}."
+  [Sentence { text, priority: :platform }]
 }
 
-fn nearest_news(line: Line, plan: LinePlan, stop: Int) -> List<Text> {
+fn nearest_news(line: Line, plan: LinePlan, stop: Int) -> List<Sentence> {
   nearest = [served_before(line, plan, stop), served_after(line, plan, stop)]
   names = nearest.filter_map(found => found).map(at => line.station(at))
-  if names.is_empty() { [] } else { [" Use {names.join(" or ")} instead."] }
+  if names.is_empty() { [] } else { [Sentence { text: " Use {names.join(" or ")} instead." }] }
 }
 
 // The nearest earlier stop where the line's trains or buses call.
@@ -187,23 +215,24 @@ fn served_after(line: Line, plan: LinePlan, stop: Int) -> Int? {
 }
 
 // What every station in the network hears of this line.
-fn line_news(line: Line, plan: LinePlan) -> List<Text> {
+fn line_news(line: Line, plan: LinePlan) -> List<Sentence> {
   single = plan.one_track else return gap_news(line, plan)
   stretch = between(line, single.stretch.first, single.stretch.last)
-  [" {line.name} line trains run {how_often(plan.services[0].interval)}, on one track {stretch}."]
+  interval = how_often(plan.services[0].interval)
+  [Sentence { text: " {line.name} line trains run {interval}, on one track {stretch}." }]
 }
 
-fn gap_news(line: Line, plan: LinePlan) -> List<Text> {
+fn gap_news(line: Line, plan: LinePlan) -> List<Sentence> {
   gaps = plan.gaps(line).map(((from, to)) => between(line, from, to))
   if gaps.is_empty() {
     []
   } else {
-    [" There are no {line.name} line trains {gaps.join(" or ")}."]
+    [Sentence { text: " There are no {line.name} line trains {gaps.join(" or ")}." }]
   }
 }
 
-fn bus_news(line: Line, plan: LinePlan, interval: Int) -> List<Text> {
-  plan.routes.map(route => route_news(line, route, interval))
+fn bus_news(line: Line, plan: LinePlan, interval: Int) -> List<Sentence> {
+  plan.routes.map(route => Sentence { text: route_news(line, route, interval) })
 }
 
 fn route_news(line: Line, route: Route, interval: Int) -> Text {

@@ -48,7 +48,8 @@ test "every station hears of a single track, and those inside it hear which plat
   text = riverton_text().replace("trains 17", "trains 17 single-track 30 margin 1")
   subway = network_file.read(text)
   blocked = Blockage { line: 0, place: :at(4), power: :on, only: :to_last }
-  heard = Map.of(for_plan(subway, plan.respond(subway, blocked)), one => (one.station, one.advice))
+  all = for_plan(subway, plan.respond(subway, blocked))
+  heard = Map.of(all, one => (one.station, one.advice.map(sentence => sentence.text)))
   news = " Red line trains run about every 27 minutes, on one track between Cargo Village and University."
   platform = " Red line trains in both directions use the platform for trains to Airport."
   expect heard.get("Cargo Village") == [news]

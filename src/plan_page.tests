@@ -1,6 +1,7 @@
 import ./blockage { Place }
 import ./model_pages
 import ./network_file
+import ./notices { Sentence }
 import ./playbook { Playbook }
 import ./samples { random_network, riverton, riverton_text }
 
@@ -103,7 +104,8 @@ fn row_in_file(notice: Notice, size: DisplaySize?) -> List<Text> {
 test "the apostrophe that stops a formula takes room on a display" {
   running: Text = "Trains are running from this station."
   long = " {"x".repeat(80)}."
-  notice = Notice { station: "A", status: :train, advice: [long, " Use Pier 1,+2 instead."] }
+  advice: List<Sentence> = [Sentence { text: long }, Sentence { text: " Use Pier 1,+2 instead." }]
+  notice = Notice { station: "A", status: :train, advice }
   expect notice.message().char_count() == 142
   expect row_in_file(notice, 143)[3] == "{running}{long} Use Pier 1,'+2 instead."
   expect row_in_file(notice, 142)[3] == running + long
@@ -116,7 +118,8 @@ test "whatever is in a name, a display cell fits and leaves the other cells alon
   picks: List<u8>,
 ) {
   name = picks.first_items(8).map(pick => signs[Int(pick) % signs.size]).join("")
-  sentences: List<Text> = [" {"x".repeat(70)} {name}.", " {name} or {name}.", " Use {name}."]
+  texts: List<Text> = [" {"x".repeat(70)} {name}.", " {name} or {name}.", " Use {name}."]
+  sentences = texts.map(text => Sentence { text })
   notice = Notice { station: name, status: :train, advice: sentences }
   plain = row_in_file(notice, none)
   cuts =

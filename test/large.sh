@@ -41,13 +41,24 @@ sed 's/^line .*/& single-track 1440 margin 1/' large.txt > sharing.txt
 check sharing.txt 42,624
 grep -q "L15 line: one track between S15-0 and S15-35" out/index.html
 
-# The same again with displays. Each text fits, and is the start of its message up to a full stop.
+# The same again with displays. Each text fits, and is whole sentences of its message, in order. It
+# keeps the first, and any that says which platform to use.
 sed 's/^network .*/& display 160/' sharing.txt > displays.txt
 check displays.txt 42,624
 cat out/messages-*.csv | tr -d '"\r' | awk -F '\\.,' '
   /station,status,message,display$/ { next }
   { message = $1 "."; sub(/^[^,]*,[^,]*,/, "", message) }
-  NF != 2 || length($2) > 160 || $2 !~ /\.$/ || index(message " ", $2 " ") != 1 { exit 1 }
+  NF != 2 || length($2) > 160 || $2 !~ /\.$/ { exit 1 }
+  {
+    rest = ". " message " "
+    count = split($2 " ", sentences, /\. /)
+    for (at = 1; at < count; at++) {
+      found = index(rest, ". " sentences[at] ". ")
+      if (!found || (at == 1 && found != 1)) exit 1
+      rest = substr(rest, found + 2 + length(sentences[at]))
+    }
+  }
+  index(message, "use the platform") && !index($2, "use the platform") { exit 1 }
   length(message) <= 160 && $2 != message { exit 1 }
   $2 != message { cut++ }
   END { if (!cut) exit 1 }'
