@@ -301,6 +301,32 @@ test "a display with no room for the platform is a mistake, and nothing is writt
   })
 }
 
+fn line_through_central(name: Str) -> Text {
+  """
+    line {name} every 5 trains 6
+    station {name}1
+    crossover turn 3
+    tunnel run 2 bus 6 power {name}
+    station Central
+    tunnel run 2 bus 6 power {name}
+    station {name}2
+    crossover turn 3
+
+    """
+}
+
+test "an interchange's display keeps the line that has no trains" with scenarios {
+  with_tool(() => {
+    lines = ["Red", "Blue", "Green", "Yellow"].map(name => line_through_central(name))
+    expect written("network N display 160\nbuses every 5 turn 3\n{lines.join("")}")
+      == "Wrote 4 plans for 48 blockages"
+    rows = csv.rows(read_file("out/messages-4.csv") else panic("each line has one plan"), ',')
+    expect rows[2][3]
+      == "Trains are running from this station. The Red line is running normally. "
+        + "The Blue line is running normally. For the Yellow line, take the bus from here."
+  })
+}
+
 test "the least size counts the apostrophe that stops a formula" with scenarios {
   with_tool(() => {
     text = four_stations.replace("Red", "Piccadilly").replace("station D", `station "Pier 1,=2"`)
