@@ -68,6 +68,24 @@ test "a station with a closed platform says which to use, on a display of any si
   }
 }
 
+test "a display with good news leaves out none of its station's disrupted lines" (seed: u32) {
+  set_time_limit(120s)
+  subway = random_network(seed)
+  size: DisplaySize = 120 + Int(seed) % 100
+  for each_plan in Playbook(subway).plans {
+    for notice in notices.for_plan(subway, each_plan) {
+      text = text_for(notice, size)
+      if not text.contains("is running normally") { continue }
+      for number, line in subway.lines {
+        is_own = line.stops.any(stop => stop.station == notice.station)
+        if is_own and not each_plan.lines[number].is_normal(line) {
+          expect text.contains(" {line.name} line")
+        }
+      }
+    }
+  }
+}
+
 test "the least size is the longest text that some display can't shorten" (seed: u32) {
   set_time_limit(120s)
   long_names = file_text(random_network(seed)).replace("\"L", "\"Hammersmith & Cité L")

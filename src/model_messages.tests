@@ -62,13 +62,26 @@ pub fn shortenings(subway: Network, plan: Plan, station: Str) -> List<Text> {
   var kept = sentences(subway, plan, station)
   var texts: List<Text> = [kept.join(" ")]
   status_size = if status(subway, plan, station) == :train { 1 } else { 2 }
-  for at in reverse status_size..kept.size {
-    if kept[at].contains("use the platform") { continue }
-    _ = kept.remove(at)
-    texts.push(kept.join(" "))
+  own_lines = subway.lines.filter(line => line.stops.any(stop => stop.station == station))
+  for group in 1..=3 {
+    for at in reverse status_size..kept.size {
+      if group_of(kept[at], own_lines) != group { continue }
+      _ = kept.remove(at)
+      texts.push(kept.join(" "))
+    }
   }
 
   texts
+}
+
+// Which of README.md's three groups a sentence is dropped with, or none if it's always kept.
+fn group_of(sentence: Str, own_lines: [Line]) -> Int? {
+  if sentence.contains("use the platform") { return none }
+  if sentence.contains("take the bus from here") { return 3 }
+  if sentence.contains("doesn't serve this station") { return 3 }
+  is_own = own_lines.any(line => sentence.starts_with("{line.name} line "))
+  is_reduced = sentence.contains("from here only run") or sentence.contains("on one track")
+  if is_own and is_reduced { 2 } else { 1 }
 }
 
 pub fn display_text(texts: [Text], size: Int) -> Text? {
