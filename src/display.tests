@@ -28,6 +28,18 @@ test "a short sentence is dropped along with a long one before it" {
   expect shown([sentence_of(84), sentence_of(3)], 120) == running
 }
 
+test "sentences are dropped one at a time, so one that's gone doesn't come back" {
+  advice: List<Sentence> = [
+    Sentence { text: sentence_of(50, "a"), priority: :reduced_service },
+    Sentence { text: sentence_of(5, "b") },
+    Sentence { text: sentence_of(50, "c"), priority: :no_trains },
+  ]
+
+  notice = Notice { station: "A", status: :train, advice }
+  expect text_for(notice, 141) == running + advice[0].text + advice[2].text
+  expect text_for(notice, 136) == running + advice[2].text
+}
+
 test "the smallest display still gives the whole status" {
   status = each(Status.all)
   notice = Notice { station: "A", status, advice: [Sentence { text: sentence_of(200) }] }

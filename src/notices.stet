@@ -4,8 +4,12 @@ import ./network { Line, Network }
 import ./plan { LinePlan, Plan, Status }
 import ./rules
 
-// How long a display keeps a sentence, from the first to go. It never drops which platform to use.
-pub type Priority = background | platform
+// A display drops sentences in this order.
+pub type Priority =
+  | background       // All the rest, including any news of lines that don't call here.
+  | reduced_service  // A line's trains call here, but are turned short or share one track.
+  | no_trains        // A line's trains don't call here.
+  | platform         // Which platform to use. This is never dropped.
 
 // Its text begins with the space that parts it from the sentence before.
 pub data Sentence { text: Text, priority: Priority = :background }
@@ -143,7 +147,7 @@ fn advice_by_station(subway: Network, plan: Plan) -> Map<Text, List<Sentence>> {
 
   for number, line in subway.lines {
     if plan.lines[number].is_normal(line) { continue }
-    news = line_news(line, plan.lines[number])
+    news = line_news(line, plan.lines[number]).map(own => Sentence { ..own, priority: :background })
     own_stations = Set.of(line.stops.map(stop => stop.station))
     for station in advice.keys() {
       if not own_stations.has(station) { advice.get_or_insert(station, []).extend(news) }
@@ -161,15 +165,16 @@ fn platform_news(line: Line, plan: LinePlan, stop: Int) -> List<Sentence> {
   if plan.services.first_where(service => service.calls_at(stop)) is some(service) {
     ends = between(line, service.first.stop, service.last.stop)
     text = " {line.name} line trains from here only run {ends}, {how_often(service.interval)}."
-    return [Sentence { text }]
+    return [Sentence { text, priority: :reduced_service }]
   }
 
   if plan.status(line, stop) == :bus {
-    return [Sentence { text: " For the {line.name} line, take the bus from here." }]
+    text = " For the {line.name} line, take the bus from here."
+    return [Sentence { text, priority: :no_trains }]
   }
 
   text = " The {line.name} line doesn't serve this station."
-  [Sentence { text }] + nearest_news(line, plan, stop)
+  [Sentence { text, priority: :no_trains }] + nearest_news(line, plan, stop)
 }
 
 pub fn shared_platform_news(line: Line, plan: LinePlan, stop: Int) -> List<Sentence> {
@@ -219,7 +224,8 @@ fn line_news(line: Line, plan: LinePlan) -> List<Sentence> {
   single = plan.one_track else return gap_news(line, plan)
   stretch = between(line, single.stretch.first, single.stretch.last)
   interval = how_often(plan.services[0].interval)
-  [Sentence { text: " {line.name} line trains run {interval}, on one track {stretch}." }]
+  text = " {line.name} line trains run {interval}, on one track {stretch}."
+  [Sentence { text, priority: :reduced_service }]
 }
 
 fn gap_news(line: Line, plan: LinePlan) -> List<Sentence> {
