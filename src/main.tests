@@ -346,6 +346,37 @@ test "a display that's too small, or isn't a number, is a mistake" with scenario
   })
 }
 
+fn two_lines(first_section: Str, second_section: Str) -> Text {
+  """
+    network N
+    buses every 5 turn 3
+    line M4 every 5 trains 4
+    station A
+    crossover turn 3
+    tunnel run 3 bus 6 power "{first_section}"
+    station B
+    crossover turn 3
+    line M5 every 5 trains 4
+    station C
+    crossover turn 3
+    tunnel run 3 bus 6 power "{second_section}"
+    station D
+    crossover turn 3
+    """
+}
+
+test "a power section that's spelled in two ways is a mistake" with scenarios {
+  with_tool(() => {
+    (first, second) = each(("Kadıköy", "KADIKÖY"), ("Reuilly-Diderot", "Reuilly – Diderot"))
+    write_file("net.txt", two_lines(first, second))
+    expect run_command("net.txt out") == refusal(
+      1,
+      "net.txt:12: \"{second}\" was written as \"{first}\" before. "
+        + "Names have to differ in more than case, spaces, punctuation and accents",
+    )
+  })
+}
+
 test "a new playbook leaves no page of the old one" with scenarios {
   with_tool(() => {
     expect run_command("riverton out").exit_code == 0

@@ -161,6 +161,26 @@ test "a name that's typed in two ways is refused" (first: u32, second: u32) {
   _ = read(renamed(kind, typed(first), "Other"))
 }
 
+test "a second spelling of a line, a station or a power section is refused" {
+  (first, second) = each(
+    ("Kadıköy", "KADIKÖY"),
+    ("Reuilly-Diderot", "Reuilly – Diderot"),
+    ("İzmir", "izmir"),
+    ("Piața", "Piaţa"),
+    ("Οδός", "ΟΔΟΣ"),
+    ("Hawaiʻi", "Hawai'i"),
+    ("Anne's", "Anne′s"),
+    ("1.11", "1 - 11"),
+  )
+
+  _ = read(renamed(each(0..3), first, second)) catch mistake {
+    expect mistake.message.contains(first) and mistake.message.contains(second)
+    return
+  }
+
+  panic("it was accepted")
+}
+
 test "names that a reader can tell apart are accepted" {
   (first, second) = each(("P1-11", "P11-1"), ("P1 11", "P11 1"), ("R1", "R1'"), ("Rene", "René"))
   _ = read(renamed(each(0..3), first, second))
