@@ -181,6 +181,77 @@ test "a second spelling of a line, a station or a power section is refused" {
   panic("it was accepted")
 }
 
+// Each row has ways to write one character of a name, and no two rows are the same character.
+const characters: List<List<Text>> = [
+  ["1", "１"],
+  ["2"],
+  ["٣"],
+  ["i", "I", "ı", "İ", "í", "Î", "i\u{308}"],
+  ["t", "T", "ț", "ţ", "Ť"],
+  ["e", "É", "ệ", "e\u{301}\u{323}"],
+  ["ο", "Ο", "ό", "Ὄ"],
+  ["σ", "ς", "Σ"],
+  ["c", "Ç"],
+  ["с", "С"],  // These are Cyrillic, as are the next two rows.
+  ["и", "И"],
+  ["й", "Й", "и\u{306}"],
+  ["か"],
+  ["が", "か\u{3099}"],
+  ["क"],
+  ["कु"],
+  ["+"],
+]
+
+const digit_rows = 3
+const breaks: List<Text> = [" ", "\u{a0}", "-", " – ", ".", "'", "’", "ʻ", "′", "/", "_", "(", "・"]
+
+// Writes these characters in any of their ways, with or without a break before each. It returns the
+// name, and the places where it has a break between two digits.
+fn spelled(edit rng: random.Rng, rows: [Int]) -> (Text, List<Int>) {
+  var name = "", digit_breaks = List<Int>()
+  for at, row in rows {
+    if rng.below(2) == 0 {
+      name.add(breaks[rng.below(breaks.size)])
+      if at > 0 and rows[at - 1] < digit_rows and row < digit_rows { digit_breaks.push(at) }
+    }
+
+    name.add(characters[row][rng.below(characters[row].size)])
+  }
+
+  (name, digit_breaks)
+}
+
+fn is_refused(text: Str) -> Bool {
+  _ = read(text) catch _ { return true }
+  false
+}
+
+test "two names are refused just if they're two spellings of one" (seed: u32) {
+  var rng = random.new(seed)
+  choices = if rng.below(3) == 0 { digit_rows + 1 } else { characters.size }
+  rows = List.filled_by(1 + rng.below(4), _ => rng.below(choices))
+  var other_rows = copy rows
+  if rng.below(2) == 0 {
+    at = rng.below(rows.size)
+    other_rows[at] = (rows[at] + 1) % characters.size
+  }
+
+  (first, first_breaks) = spelled(edit rng, rows)
+  (second, second_breaks) = spelled(edit rng, other_rows)
+  if first == second { return }
+  expect is_refused(renamed(each(0..3), first, second))
+    == (rows == other_rows and first_breaks == second_breaks)
+}
+
+test "any letter in capitals is a second spelling" {
+  for code in 0x41..0x2000 {
+    letter = "{Char.of(u32(code)) else panic("these are all characters")}"
+    if unicode.upper(letter) != letter {
+      expect is_refused(renamed(2, "x{letter}", "x{unicode.upper(letter)}"))
+    }
+  }
+}
+
 test "names that a reader can tell apart are accepted" {
   (first, second) = each(("P1-11", "P11-1"), ("P1 11", "P11 1"), ("R1", "R1'"), ("Rene", "René"))
   _ = read(renamed(each(0..3), first, second))
