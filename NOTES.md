@@ -54,9 +54,10 @@ None.
 - Of crossovers that are as good as each other, the plan takes the one that's listed first.
 - A line that couldn't run its normal service, for want of trains or of turning at a terminal, is
   refused.
-- Two line, station or section names are refused if they differ only in case, in invisible
-  characters, or in how a space, a dash, an apostrophe or an accent was typed. Letters of different
-  alphabets, such as a Latin and a Cyrillic C, still make different names.
+- Names are also one spelling if they differ in invisible characters, or in forms such as full-width
+  letters. Any break between two digits is like any other, so `1.11` and `1-11` are refused together.
+- Punctuation is what Unicode calls so, with anything that's typed for an apostrophe or a dash. Signs
+  such as `+` and `$` still count. So does the stroke of `ø` or `ł`, which is part of its letter.
 - A name is exactly what's written between its double or single quotes, with no escapes. A `#` or a
   quote mark in an unquoted word is refused, and so is anything that touches a closing quote.
 - Only the first mistake in a network file is reported.

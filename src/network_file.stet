@@ -57,17 +57,14 @@ fn read_display(heading: Statement) -> DisplaySize? {
 
 // What earlier rows have said, which later ones have to agree with.
 type Reader {
-  line_names: Set<Text> = Set(),
+  line_names: Map<Text, Text> = Map(),  // By their spelling keys.
   stations: Spellings = Spellings {},
   sections: Spellings = Spellings {},
   line_between: Map<(Text, Text), Text> = Map(),
 }
 
 fn Reader.read_line(edit self, heading: Statement, body: [Statement]) -> Line {
-  if not @line_names.add(appearance(heading.name)) {
-    fail heading.mistake("there's already a line called {heading.name}")
-  }
-
+  @check_line_name(heading)
   interval = heading.time("every")
   trains = heading.count("trains", 1)
   sharing = read_sharing(heading)
@@ -95,6 +92,20 @@ fn Reader.read_line(edit self, heading: Statement, body: [Statement]) -> Line {
   for at, row in tunnel_rows { @check_own_track(row, line, at) }
 
   line
+}
+
+fn Reader.check_line_name(edit self, heading: Statement) {
+  key = spelling_key(heading.name)
+  if @line_names.get(key) is some(first) {
+    var message = "there's already a line called {heading.name}"
+    if appearance(heading.name) != appearance(first) {
+      message.add(", written as \"{first}\". {spelling_rule}")
+    }
+
+    fail heading.mistake(message)
+  }
+
+  @line_names[key] = heading.name
 }
 
 fn read_sharing(heading: Statement) -> Sharing? {
@@ -166,14 +177,45 @@ fn describe(problem: LineProblem) -> Text {
 type Spellings { by_key: Map<Text, Text> = Map() }
 
 fn Spellings.check(edit self, row: Statement, name: Str) {
-  first = @by_key.get_or_insert(appearance(name), name)
+  first = @by_key.get_or_insert(spelling_key(name), name)
   if first == name { return }
   var message = "\"{name}\" was written as \"{first}\" before"
-  if unicode.name_key(name) != unicode.name_key(first) {
+  if appearance(name) != appearance(first) {
+    message.add(". {spelling_rule}")
+  } else if unicode.name_key(name) != unicode.name_key(first) {
     message.add(". Look for an unusual space, dash, apostrophe or hidden character")
   }
 
   fail row.mistake(message)
+}
+
+const spelling_rule: Str = "Names have to differ in more than case, spaces, punctuation and accents"
+
+// This is the same for two spellings of one name, including any two that have the same appearance.
+fn spelling_key(name: Str) -> Text {
+  var key = "", last = ' ', is_after_break = false
+  for char in unicode.nfd(appearance(name)).chars {
+    if is_break(char) {
+      is_after_break = true
+    } else if not is_accent(char, on: last) {
+      if is_after_break and unicode.is_digit(last) and unicode.is_digit(char) { key.push(' ') }
+      key.push_char(if char == 'ı' { 'i' } else { char })
+      last = char
+      is_after_break = false
+    }
+  }
+
+  key
+}
+
+// Unicode counts the Hawaiian ʻ as a letter.
+fn is_break(char: Char) -> Bool {
+  char.is_space() or char == 'ʻ' or unicode.category(plain_form(char)).label.starts_with("P")
+}
+
+// In other scripts, a mark often makes another letter, or is a vowel.
+fn is_accent(char: Char, on: Char) -> Bool {
+  unicode.category(char) == :nonspacing_mark and unicode.script(on) is :latin | :greek
 }
 
 // This is the same for two names that a reader would take for one.

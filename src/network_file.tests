@@ -171,6 +171,8 @@ test "a second spelling of a line, a station or a power section is refused" {
     ("Hawaiʻi", "Hawai'i"),
     ("Anne's", "Anne′s"),
     ("1.11", "1 - 11"),
+    ("R1", "R1'"),
+    ("Rene", "René"),
   )
 
   _ = read(renamed(each(0..3), first, second)) catch mistake {
@@ -252,7 +254,16 @@ test "any letter in capitals is a second spelling" {
   }
 }
 
-test "names that a reader can tell apart are accepted" {
-  (first, second) = each(("P1-11", "P11-1"), ("P1 11", "P11 1"), ("R1", "R1'"), ("Rene", "René"))
+test "names that differ in a letter, a sign or a break between digits are accepted" {
+  (first, second) = each(
+    ("P1-11", "P11-1"),
+    ("P1 11", "P11 1"),
+    ("1.11", "11.1"),
+    ("1.11", "111"),
+    ("R1", "R1+"),
+    ("C1", "\u{421}1"),
+    ("Łódź", "Lodz"),
+  )
+
   _ = read(renamed(each(0..3), first, second))
 }
