@@ -21,7 +21,8 @@ None.
 11. A display text is whole sentences of its message, in order.
 
 ## Other rules that a user would notice
-- Each line has its own two tracks between two terminals. A file that suggests otherwise is refused.
+- Each line has its own two tracks between two terminals. A file that suggests otherwise is refused,
+  as far as README.md says.
 - A blockage closes both tracks, unless its line has `single-track` and `margin`. There, each place
   may also be blocked on either track alone, with the power on. With the power off, the answer for
   both tracks applies.
@@ -60,13 +61,14 @@ None.
   such as `+` and `$` still count. So does the stroke of `ø` or `ł`, which is part of its letter.
 - A name is exactly what's written between its double or single quotes, with no escapes. A `#` or a
   quote mark in an unquoted word is refused, and so is anything that touches a closing quote.
-- Only the first mistake in a network file is reported.
+- Only the first mistake in a network file is reported. An express on another line's track is looked
+  for once all the lines are read, and then a display that's too small for some plan.
+- It's the tunnel that skips stations that needs `separate yes`, and not the other line's.
 - A time is from one second to a day, and a count is at most a million.
 - Messages round intervals up to whole minutes.
 - A messages file is for spreadsheets. It's UTF-8 with a byte-order mark, and a cell that would run
   as a formula gets an apostrophe in front. So does such a part of a cell after a comma or a
   semicolon, as in the name `Pier 1,+2`.
-- A display's size is checked against the plans last, so any other mistake is reported first.
 - A display text is measured in code points, as its cell reads, so those apostrophes count.
 - Plans are renumbered when the network changes. Each page shows an edition, taken from the network
   file's bytes and from the plans, so that old printouts can be told from new ones.

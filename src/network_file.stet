@@ -28,6 +28,12 @@ pub fn read(text: Str) -> Network {
     start += 1 + size
   }
 
+  for number, rows in reader.tunnel_rows {
+    for at, row in rows {
+      check_skips_no_station(row, subway, subway.lines[number], at)
+    }
+  }
+
   subway
 }
 
@@ -61,6 +67,7 @@ type Reader {
   stations: Spellings = Spellings {},
   sections: Spellings = Spellings {},
   line_between: Map<(Text, Text), Text> = Map(),
+  tunnel_rows: List<List<Statement>> = [],  // For each line.
 }
 
 fn Reader.read_line(edit self, heading: Statement, body: [Statement]) -> Line {
@@ -90,6 +97,7 @@ fn Reader.read_line(edit self, heading: Statement, body: [Statement]) -> Line {
 
   check_terminals(heading, line)
   for at, row in tunnel_rows { @check_own_track(row, line, at) }
+  @tunnel_rows.push(tunnel_rows)
 
   line
 }
@@ -160,6 +168,25 @@ fn Reader.check_own_track(edit self, row: Statement, line: Line, tunnel: Int) {
   }
 
   @line_between[ends] = line.name
+}
+
+// An express may be on the track of a line that stops on the way, even one that's listed later.
+fn check_skips_no_station(row: Statement, subway: Network, line: Line, tunnel: Int) {
+  if row.yes_or_no("separate", default: false) { return }
+  (a, b) = (line.station(tunnel), line.station(tunnel + 1))
+  section = line.tunnels[tunnel].section
+  for other in subway.lines {
+    from = other.stops.find_where(stop => stop.station == a) else continue
+    to = other.stops.find_where(stop => stop.station == b) else continue
+    way = other.tunnels[min(from, to)..max(from, to)]
+    if way.size > 1 and way.any(step => step.section == section) {
+      fail row.mistake(
+        "the {other.name} line also joins {a} and {b}, by way of other stations and with power "
+          + "{section}, and the {line.name} line can't share its track. "
+          + "If this is another tunnel, add: separate yes"
+      )
+    }
+  }
 }
 
 fn describe(problem: LineProblem) -> Text {
