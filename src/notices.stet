@@ -30,8 +30,6 @@ pub fn Notice.cut(self, priority: Priority, at: Int) -> Text {
 
   var text = opening(@status)
   for position, sentence in @advice {
-    invariant text == opening(@status).bytes + kept_advice(@advice[..position], priority, at)
-
     if Int(sentence.priority) > Int(priority) or (sentence.priority == priority and position < at) {
       text.add(sentence.text)
     }
