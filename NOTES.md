@@ -1,7 +1,10 @@
 # Notes
 
 ## Open questions about the spec
-None.
+- **Should a display always say that a line has no trains at its station?** With long names, or
+  several lines out at an interchange, even "take the bus from here" may not fit. It's then dropped,
+  as the ticket says, and the display may still open with "Trains are running". That names no
+  platform, so it isn't taken to break rule 9. Keeping it would refuse more networks.
 
 ## Rules that must always hold
 1. No train is sent onto track that's blocked or has no power, even to turn around. No page leads to
@@ -55,10 +58,10 @@ None.
 - Of crossovers that are as good as each other, the plan takes the one that's listed first.
 - A line that couldn't run its normal service, for want of trains or of turning at a terminal, is
   refused.
-- Names are also one spelling if they differ in invisible characters, or in forms such as full-width
-  letters. Any break between two digits is like any other, so `1.11` and `1-11` are refused together.
-- Punctuation is what Unicode calls so, with anything that's typed for an apostrophe or a dash. Signs
-  such as `+` and `$` still count. So does the stroke of `ø` or `ł`, which is part of its letter.
+- Two names are also refused if they only differ in invisible characters, or in forms such as
+  full-width letters. One break between two digits is like another, so `1.11` matches `1-11`.
+- In a name, punctuation is what Unicode calls so, and what's typed for an apostrophe or a dash.
+  Signs such as `+` and `$` aren't ignored, and nor is the stroke of `ø` or `ł`.
 - A name is exactly what's written between its double or single quotes, with no escapes. A `#` or a
   quote mark in an unquoted word is refused, and so is anything that touches a closing quote.
 - Only the first mistake in a network file is reported. An express on another line's track is looked
