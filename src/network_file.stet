@@ -1,9 +1,9 @@
 // Reads a network file, and refuses one that doesn't describe a subway that could run.
-import unicode
 import ./network {
   Berths, Buses, Crossover, DisplaySize, Line, LineProblem, Network, Sharing, Stop, Tunnel,
   clock_text,
 }
+import ./spellings { Spellings }
 import ./statement { Mistake, Statement }
 
 pub fn read(text: Str) -> Network {
@@ -63,15 +63,15 @@ fn read_display(heading: Statement) -> DisplaySize? {
 
 // What earlier rows have said, which later ones have to agree with.
 type Reader {
-  line_names: Map<Text, Text> = Map(),  // By their spelling keys.
-  stations: Spellings = Spellings {},
-  sections: Spellings = Spellings {},
+  line_names: Spellings = Spellings(),
+  stations: Spellings = Spellings(),
+  sections: Spellings = Spellings(),
   line_between: Map<(Text, Text), Text> = Map(),
   tunnel_rows: List<List<Statement>> = [],  // For each line.
 }
 
 fn Reader.read_line(edit self, heading: Statement, body: [Statement]) -> Line {
-  @check_line_name(heading)
+  @line_names.add_line(heading)
   interval = heading.time("every")
   trains = heading.count("trains", 1)
   sharing = read_sharing(heading)
@@ -102,27 +102,13 @@ fn Reader.read_line(edit self, heading: Statement, body: [Statement]) -> Line {
   line
 }
 
-fn Reader.check_line_name(edit self, heading: Statement) {
-  key = spelling_key(heading.name)
-  if @line_names.get(key) is some(first) {
-    var message = "there's already a line called {heading.name}"
-    if appearance(heading.name) != appearance(first) {
-      message.add(", written as \"{first}\". {spelling_rule}")
-    }
-
-    fail heading.mistake(message)
-  }
-
-  @line_names[key] = heading.name
-}
-
 fn read_sharing(heading: Statement) -> Sharing? {
   if not heading.has("single-track") and not heading.has("margin") { return none }
   Sharing { longest_interval: heading.time("single-track"), margin: heading.time("margin") }
 }
 
 fn Reader.read_stop(edit self, row: Statement, earlier: [Stop]) -> Stop {
-  @stations.check(row, row.name)
+  @stations.add_mention(row, row.name)
   if earlier.any(stop => stop.station == row.name) {
     fail row.mistake("{row.name} is on this line twice, but a line can't loop")
   }
@@ -141,7 +127,7 @@ fn read_crossover(row: Statement) -> Crossover {
 
 fn Reader.read_tunnel(edit self, row: Statement) -> Tunnel {
   section = row.text("power")
-  @sections.check(row, section)
+  @sections.add_mention(row, section)
   Tunnel { run: row.time("run"), bus: row.time("bus"), section }
 }
 
@@ -198,64 +184,4 @@ fn describe(problem: LineProblem) -> Text {
     :too_few_trains(running, spares) =>
       "too few trains: normal service takes {running}, and the stations' spares add {spares}"
   }
-}
-
-// Names are matched exactly, so a second spelling would split one station or power section in two.
-type Spellings { by_key: Map<Text, Text> = Map() }
-
-fn Spellings.check(edit self, row: Statement, name: Str) {
-  first = @by_key.get_or_insert(spelling_key(name), name)
-  if first == name { return }
-  var message = "\"{name}\" was written as \"{first}\" before"
-  if appearance(name) != appearance(first) {
-    message.add(". {spelling_rule}")
-  } else if unicode.name_key(name) != unicode.name_key(first) {
-    message.add(". Look for an unusual space, dash, apostrophe or hidden character")
-  }
-
-  fail row.mistake(message)
-}
-
-const spelling_rule: Str = "Names have to differ in more than case, spaces, punctuation and accents"
-
-// This is the same for two spellings of one name, including any two that have the same appearance.
-fn spelling_key(name: Str) -> Text {
-  var key = "", last = ' ', is_after_break = false
-  for char in unicode.nfd(appearance(name)).chars {
-    if is_break(char) {
-      is_after_break = true
-    } else if not is_accent(char, on: last) {
-      if is_after_break and unicode.is_digit(last) and unicode.is_digit(char) { key.push(' ') }
-      key.push_char(if char == 'ı' { 'i' } else { char })
-      last = char
-      is_after_break = false
-    }
-  }
-
-  key
-}
-
-// Unicode counts the Hawaiian ʻ as a letter.
-fn is_break(char: Char) -> Bool {
-  char.is_space() or char == 'ʻ' or unicode.category(plain_form(char)).label.starts_with("P")
-}
-
-// In other scripts, a mark often makes another letter, or is a vowel.
-fn is_accent(char: Char, on: Char) -> Bool {
-  unicode.category(char) == :nonspacing_mark and unicode.script(on) is :latin | :greek
-}
-
-// This is the same for two names that a reader would take for one.
-fn appearance(name: Str) -> Text {
-  var visible = ""
-  for char in name.chars {
-    if not unicode.is_default_ignorable(char) { visible.push_char(plain_form(char)) }
-  }
-
-  unicode.name_key(unicode.words(unicode.nfkc(visible)).join(" "))
-}
-
-fn plain_form(char: Char) -> Char {
-  if char is '’' | '‘' | 'ʼ' | '´' | '`' { return '\'' }
-  if char == '−' or unicode.category(char) == :dash_punctuation { '-' } else { char }
 }

@@ -2,7 +2,7 @@ import random
 import ./samples { file_text, random_network, riverton, riverton_text }
 
 // Returns what the reader says of the example once some of its text has been replaced.
-fn complaint(before: Str, after: Str) -> Text {
+pub fn complaint(before: Str, after: Str) -> Text {
   _ = read(riverton_text().replace(before, after)) catch mistake {
     return "{mistake.row}: {mistake.message}"
   }
@@ -44,10 +44,7 @@ test "rows have to come in order" {
     == "52: a line needs at least two stations, and has to end at one"
 }
 
-test "a name means one thing, and has one spelling" {
-  expect complaint("line Blue", "line RED") == "32: there's already a line called RED"
-  expect complaint("Zoo", "central") == `58: "central" was written as "Central" before`
-  expect complaint("power B2", "power downtown").starts_with(`45: "downtown" was written as`)
+test "a line calls at a station only once" {
   expect complaint("Zoo", "University").ends_with("but a line can't loop")
 }
 
@@ -180,149 +177,4 @@ test "an apostrophe in a comment doesn't swallow a station's options" {
 
 test "a backslash stays in a name" {
   expect read(riverton_text().replace("Zoo", `Zoo\Park`)).lines[2].station(2) == `Zoo\Park`
-}
-
-test "two names that look the same on a page aren't two sections or two stations" {
-  second = each("Down  town", "Down\u{a0}town", "Down town\u{200b}")
-  text = riverton_text().replace("5:00 power Downtown", "5:00 power \"{second}\"")
-  expect read(text.replace("Downtown", `"Down town"`)) fails Mistake { row: 40, .. }
-  expect complaint("Zoo", `"St Anne’s"`).starts_with(`58: "St Anne’s" was written as "St Anne's"`)
-}
-
-// Ways to type each part of one name, which a reader can hardly tell apart.
-const typings: List<List<Text>> = [
-  ["St", "ST", "S\u{ad}t", "Ｓt", "\u{feff}St"],
-  [" ", "  ", "\u{a0}", "\u{202f}", "\u{3000}", " \u{200b} "],
-  ["René", "Rene\u{301}", "Rene\u{200d}\u{301}"],
-  ["'", "’", "‘", "ʼ", "´", "`"],
-  ["s"],
-  ["-", "‐", "‑", "–", "—", "−"],
-  ["Yard", "Yard ", "Yard\u{2060}", "Yard \u{200b}"],
-]
-
-fn typed(rng_seed: u32) -> Text {
-  var rng = random.new(rng_seed)
-  typings.map(ways => ways[rng.below(ways.size)]).join("")
-}
-
-// Gives names to two lines, to two stations or to two power sections.
-fn renamed(kind: Int, first: Str, second: Str) -> Text {
-  (a, b) = [("Red", "Green"), ("Hospital", "Zoo"), ("R3", "B3")][kind]
-  riverton_text().replace(" {a}", " \"{first}\"").replace(" {b}", " \"{second}\"")
-}
-
-test "a name that's typed in two ways is refused" (first: u32, second: u32) {
-  kind = each(0..3)
-  if typed(first) != typed(second) {
-    expect read(renamed(kind, typed(first), typed(second))) fails Mistake { .. }
-  }
-
-  _ = read(renamed(kind, typed(first), "Other"))
-}
-
-test "a second spelling of a line, a station or a power section is refused" {
-  (first, second) = each(
-    ("Kadıköy", "KADIKÖY"),
-    ("Reuilly-Diderot", "Reuilly – Diderot"),
-    ("İzmir", "izmir"),
-    ("Piața", "Piaţa"),
-    ("Οδός", "ΟΔΟΣ"),
-    ("Hawaiʻi", "Hawai'i"),
-    ("Anne's", "Anne′s"),
-    ("1.11", "1 - 11"),
-    ("R1", "R1'"),
-    ("Rene", "René"),
-  )
-
-  _ = read(renamed(each(0..3), first, second)) catch mistake {
-    expect mistake.message.contains(first) and mistake.message.contains(second)
-    return
-  }
-
-  panic("it was accepted")
-}
-
-// Each row has ways to write one character of a name, and no two rows are the same character.
-const characters: List<List<Text>> = [
-  ["1", "１"],
-  ["2"],
-  ["٣"],
-  ["i", "I", "ı", "İ", "í", "Î", "i\u{308}"],
-  ["t", "T", "ț", "ţ", "Ť"],
-  ["e", "É", "ệ", "e\u{301}\u{323}"],
-  ["ο", "Ο", "ό", "Ὄ"],
-  ["σ", "ς", "Σ"],
-  ["c", "Ç"],
-  ["с", "С"],  // These are Cyrillic, as are the next two rows.
-  ["и", "И"],
-  ["й", "Й", "и\u{306}"],
-  ["か"],
-  ["が", "か\u{3099}"],
-  ["क"],
-  ["कु"],
-  ["+"],
-]
-
-const digit_rows = 3
-const breaks: List<Text> = [" ", "\u{a0}", "-", " – ", ".", "'", "’", "ʻ", "′", "/", "_", "(", "・"]
-
-// Writes these characters in any of their ways, with or without a break before each. It returns the
-// name, and the places where it has a break between two digits.
-fn spelled(edit rng: random.Rng, rows: [Int]) -> (Text, List<Int>) {
-  var name = "", digit_breaks = List<Int>()
-  for at, row in rows {
-    if rng.below(2) == 0 {
-      name.add(breaks[rng.below(breaks.size)])
-      if at > 0 and rows[at - 1] < digit_rows and row < digit_rows { digit_breaks.push(at) }
-    }
-
-    name.add(characters[row][rng.below(characters[row].size)])
-  }
-
-  (name, digit_breaks)
-}
-
-fn is_refused(text: Str) -> Bool {
-  _ = read(text) catch _ { return true }
-  false
-}
-
-test "two names are refused just if they're two spellings of one" (seed: u32) {
-  var rng = random.new(seed)
-  choices = if rng.below(3) == 0 { digit_rows + 1 } else { characters.size }
-  rows = List.filled_by(1 + rng.below(4), _ => rng.below(choices))
-  var other_rows = copy rows
-  if rng.below(2) == 0 {
-    at = rng.below(rows.size)
-    other_rows[at] = (rows[at] + 1) % characters.size
-  }
-
-  (first, first_breaks) = spelled(edit rng, rows)
-  (second, second_breaks) = spelled(edit rng, other_rows)
-  if first == second { return }
-  expect is_refused(renamed(each(0..3), first, second))
-    == (rows == other_rows and first_breaks == second_breaks)
-}
-
-test "any letter in capitals is a second spelling" {
-  for code in 0x41..0x2000 {
-    letter = "{Char.of(u32(code)) else panic("these are all characters")}"
-    if unicode.upper(letter) != letter {
-      expect is_refused(renamed(2, "x{letter}", "x{unicode.upper(letter)}"))
-    }
-  }
-}
-
-test "names that differ in a letter, a sign or a break between digits are accepted" {
-  (first, second) = each(
-    ("P1-11", "P11-1"),
-    ("P1 11", "P11 1"),
-    ("1.11", "11.1"),
-    ("1.11", "111"),
-    ("R1", "R1+"),
-    ("C1", "\u{421}1"),
-    ("Łódź", "Lodz"),
-  )
-
-  _ = read(renamed(each(0..3), first, second))
 }
