@@ -3,6 +3,7 @@ import ./network {
   Berths, Buses, Crossover, DisplaySize, Line, LineProblem, Network, Sharing, Stop, Tunnel,
   clock_text,
 }
+import ./shared_track { Tracks }
 import ./spellings { Spellings }
 import ./statement { Mistake, Statement }
 
@@ -28,12 +29,7 @@ pub fn read(text: Str) -> Network {
     start += 1 + size
   }
 
-  for number, rows in reader.tunnel_rows {
-    for at, row in rows {
-      check_skips_no_station(row, subway, subway.lines[number], at)
-    }
-  }
-
+  reader.tracks.check_expresses(subway.lines)
   subway
 }
 
@@ -66,8 +62,7 @@ type Reader {
   line_names: Spellings = Spellings(),
   stations: Spellings = Spellings(),
   sections: Spellings = Spellings(),
-  line_between: Map<(Text, Text), Text> = Map(),
-  tunnel_rows: List<List<Statement>> = [],  // For each line.
+  tracks: Tracks = Tracks(),
 }
 
 fn Reader.read_line(edit self, heading: Statement, body: [Statement]) -> Line {
@@ -96,9 +91,7 @@ fn Reader.read_line(edit self, heading: Statement, body: [Statement]) -> Line {
   }
 
   check_terminals(heading, line)
-  for at, row in tunnel_rows { @check_own_track(row, line, at) }
-  @tunnel_rows.push(tunnel_rows)
-
+  @tracks.add_line(line, tunnel_rows)
   line
 }
 
@@ -136,40 +129,6 @@ fn check_terminals(heading: Statement, line: Line) {
     if line.stops[stop].crossovers.any(crossover => crossover.side == outside) {
       fail heading.mistake(
         "there's no tunnel {outside.name} {line.station(stop)}, so leave out its crossover's side"
-      )
-    }
-  }
-}
-
-// If two lines did share a tunnel, a plan for one would leave the other running into the blockage.
-fn Reader.check_own_track(edit self, row: Statement, line: Line, tunnel: Int) {
-  (a, b) = (line.station(tunnel), line.station(tunnel + 1))
-  ends: (Text, Text) = if a < b { (a, b) } else { (b, a) }
-  is_separate = row.yes_or_no("separate", default: false)
-  if @line_between.get(ends) is some(other) and not is_separate {
-    fail row.mistake(
-      "the {other} line also joins {a} and {b}, and lines can't share track. "
-        + "If this is another tunnel, add: separate yes"
-    )
-  }
-
-  @line_between[ends] = line.name
-}
-
-// An express may be on the track of a line that stops on the way, even one that's listed later.
-fn check_skips_no_station(row: Statement, subway: Network, line: Line, tunnel: Int) {
-  if row.yes_or_no("separate", default: false) { return }
-  (a, b) = (line.station(tunnel), line.station(tunnel + 1))
-  section = line.tunnels[tunnel].section
-  for other in subway.lines {
-    from = other.stops.find_where(stop => stop.station == a) else continue
-    to = other.stops.find_where(stop => stop.station == b) else continue
-    way = other.tunnels[min(from, to)..max(from, to)]
-    if way.size > 1 and way.any(step => step.section == section) {
-      fail row.mistake(
-        "the {other.name} line also joins {a} and {b}, by way of other stations and with power "
-          + "{section}, and the {line.name} line can't share its track. "
-          + "If this is another tunnel, add: separate yes"
       )
     }
   }
