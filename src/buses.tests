@@ -13,7 +13,7 @@ fn planned(line: Line, tunnels: Str) -> List<Text> {
 
 fn red_without_bus_stop_at(station: Str) -> Line {
   text = riverton_text().replace("station {station}", "station {station} bus-stop no")
-  network_file.read(text).lines[0]
+  network_file.read(text).subway.lines[0]
 }
 
 test "buses run from the end of one service to the start of the next" {

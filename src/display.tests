@@ -101,7 +101,7 @@ test "a display with good news leaves out none of its station's disrupted lines"
 test "the least size is the longest text that some display can't shorten" (seed: u32) {
   set_time_limit(120s)
   long_names = file_text(random_network(seed)).replace("\"L", "\"Hammersmith & Cité L")
-  book = Playbook(network_file.read(long_names))
+  book = Playbook(network_file.read(long_names).subway)
   var longest = 120
   for each_plan in book.plans {
     for station in model_messages.stations(book.subway) {

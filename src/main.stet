@@ -49,12 +49,12 @@ fn main() -> u8 {
 }
 
 fn playbook_for(network_text: Str) -> Playbook {
-  book = Playbook(network_file.read(network_text))
+  file = network_file.read(network_text)
+  book = Playbook(file.subway)
   size = book.subway.display else return book
   least = display.least_size(book)
   if size < least {
-    fail network_file.network_row(network_text)
-      .mistake("display has to be at least {least}, to say which platform to use")
+    fail file.heading.mistake("display has to be at least {least}, to say which platform to use")
   }
 
   book

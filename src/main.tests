@@ -73,7 +73,7 @@ fn written(text: Str) -> Text {
   write_file("net.txt", text)
   run = run_command("net.txt out")
   expect run.exit_code == 0
-  look_up_every_blockage(network_file.read(text), "out")
+  look_up_every_blockage(network_file.read(text).subway, "out")
   run.stdout.cut_text(" to out").0
 }
 

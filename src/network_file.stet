@@ -7,7 +7,12 @@ import ./shared_track { Tracks }
 import ./spellings { Spellings }
 import ./statement { Mistake, Statement }
 
-pub fn read(text: Str) -> Network {
+pub data NetworkFile {
+  subway: Network,
+  heading: Statement,  // The row that names the network, for a mistake that only the plans show.
+}
+
+pub fn read(text: Str) -> NetworkFile {
   statements = statements_in(text)
   heading = expected_at(statements, 0, :network)
   display = read_display(heading)
@@ -30,11 +35,8 @@ pub fn read(text: Str) -> Network {
   }
 
   reader.tracks.check_expresses(subway.lines)
-  subway
+  NetworkFile { subway, heading }
 }
-
-// The row that names the network, for a mistake in it that only the plans show.
-pub fn network_row(text: Str) -> Statement { expected_at(statements_in(text), 0, :network) }
 
 fn statements_in(text: Str) -> List<Statement> {
   var statements = List<Statement>()

@@ -25,11 +25,12 @@ test "the example is read as it's written" {
 
 test "a made-up network reads back as it's written" (seed: u32) {
   subway = random_network(seed)
-  expect read(file_text(subway)) == subway
+  expect read(file_text(subway)).subway == subway
 }
 
 test "a file from Windows reads the same" {
-  expect read("\u{feff}" + riverton_text().replace("\n", "\r\n")).lines[2].station(2) == "Zoo"
+  expect read("\u{feff}" + riverton_text().replace("\n", "\r\n")).subway.lines[2].station(2)
+    == "Zoo"
 }
 
 test "rows have to come in order" {
@@ -62,7 +63,8 @@ test "a line that couldn't run its normal service is refused" {
 }
 
 test "a line has both of the options for working on one track, or neither" {
-  subway = read(riverton_text().replace("trains 17", "trains 17 single-track 12 margin 0:45"))
+  subway =
+    read(riverton_text().replace("trains 17", "trains 17 single-track 12 margin 0:45")).subway
   expect subway.lines[0].sharing == Sharing { longest_interval: 720, margin: 45 }
   expect subway.lines[1].sharing is none
   expect complaint("trains 17", "trains 17 single-track 12") == "5: line needs the option margin"
@@ -73,7 +75,7 @@ test "a line has both of the options for working on one track, or neither" {
 
 test "a display holds from 120 to a million characters" {
   size = each(120, 160, 1_000_000)
-  expect read(riverton_text().replace(`Metro"`, "Metro\" display {size}")).display == size
+  expect read(riverton_text().replace(`Metro"`, "Metro\" display {size}")).subway.display == size
   expect riverton().display is none
 }
 
@@ -108,5 +110,5 @@ test "an apostrophe in a comment doesn't swallow a station's options" {
 }
 
 test "a backslash stays in a name" {
-  expect read(riverton_text().replace("Zoo", `Zoo\Park`)).lines[2].station(2) == `Zoo\Park`
+  expect read(riverton_text().replace("Zoo", `Zoo\Park`)).subway.lines[2].station(2) == `Zoo\Park`
 }

@@ -46,7 +46,7 @@ test "a station on another line only hears where the trains have stopped" {
 
 test "every station hears of a single track, and those inside it hear which platform to use" {
   text = riverton_text().replace("trains 17", "trains 17 single-track 30 margin 1")
-  subway = network_file.read(text)
+  subway = network_file.read(text).subway
   blocked = Blockage { line: 0, place: :at(4), power: :on, only: :to_last }
   all = for_plan(subway, plan.respond(subway, blocked))
   heard = Map.of(all, one => (one.station, one.advice.map(sentence => sentence.text)))

@@ -53,7 +53,7 @@ test "a page says when nothing can run" {
     tunnel run 2 bus 5 power P
     station Y bus-stop no
     crossover turn 2
-    """)
+    """).subway
 
   text = page_for(subway, :at(0))
   expect text.contains("No trains can run.") and text.contains("No buses can run")
@@ -61,7 +61,7 @@ test "a page says when nothing can run" {
 }
 
 test "a name can't add markup to a page" {
-  text = page_for(network_file.read(riverton_text().replace("Central", "<b>&")), :at(5))
+  text = page_for(network_file.read(riverton_text().replace("Central", "<b>&")).subway, :at(5))
   expect text.contains("&lt;b&gt;&amp;") and not text.contains("<b>")
 }
 

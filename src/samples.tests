@@ -10,7 +10,7 @@ pub const riverton_file: [u8] = embed "../examples/riverton.txt"
 
 pub fn riverton_text() -> Str { riverton_file.utf8() else panic("the example is text") }
 
-pub fn riverton() -> Network { network_file.read(riverton_text()) }
+pub fn riverton() -> Network { network_file.read(riverton_text()).subway }
 
 // A line whose two directions may share one track.
 pub const five_stations: Str = """

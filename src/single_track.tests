@@ -10,7 +10,7 @@ fn line_with(a: Str = "turn 4", b: Str = "turn 4", c: Str = "", d: Str = "turn 4
     text = text.replace("station {station}\n", "station {station}\n{rows.join("")}")
   }
 
-  network_file.read(text).lines[0]
+  network_file.read(text).subway.lines[0]
 }
 
 fn stretch_for(line: Line, place: Place) -> Text {
@@ -63,7 +63,7 @@ test "of crossovers that give the same stretch, the first listed is used" {
 }
 
 fn service_for(text: Str, place: Place) -> Service? {
-  subway = network_file.read(text)
+  subway = network_file.read(text).subway
   line = subway.lines[0]
   clear = Blockage { line: 0, place, power: :on }.open_tunnels(subway, 0)
   through_service(line, try line.sharing, clear, try shortest_stretch(line, place))

@@ -4,7 +4,7 @@ import ./samples { riverton_text }
 
 // Takes the tunnels as = for open and x for closed.
 fn planned(line_number: Int, tunnels: Str, text: Str = riverton_text()) -> List<Text> {
-  line = network_file.read(text).lines[line_number]
+  line = network_file.read(text).subway.lines[line_number]
   services(line, tunnels.bytes.map(byte => byte == '=')).map(service => {
     ends = "{line.station(service.first.stop)} to {line.station(service.last.stop)}"
     "{ends}, {service.trains} every {clock_text(service.interval)}"
@@ -67,7 +67,7 @@ test "slow sidings at a terminal don't make a line too short of trains to be acc
 
 test "a piece doesn't count on trains in a terminal's sidings, which normal service needn't use" {
   text = with_sidings_at("Harbor").replace("trains 10", "trains 20")
-  expect available_trains(network_file.read(text).lines[1], 0, 2) == 3
+  expect available_trains(network_file.read(text).subway.lines[1], 0, 2) == 3
 }
 
 test "sidings are used where they let trains run more often" {
