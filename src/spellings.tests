@@ -16,35 +16,15 @@ test "two names that look the same on a page aren't two sections or two stations
   expect complaint("Zoo", `"St Anne’s"`).starts_with(`58: "St Anne’s" was written as "St Anne's"`)
 }
 
-// Ways to type each part of one name, which a reader can hardly tell apart.
-const typings: List<List<Text>> = [
-  ["St", "ST", "S\u{ad}t", "Ｓt", "\u{feff}St"],
-  [" ", "  ", "\u{a0}", "\u{202f}", "\u{3000}", " \u{200b} "],
-  ["René", "Rene\u{301}", "Rene\u{200d}\u{301}"],
-  ["'", "’", "‘", "ʼ", "´", "`"],
-  ["s"],
-  ["-", "‐", "‑", "–", "—", "−"],
-  ["Yard", "Yard ", "Yard\u{2060}", "Yard \u{200b}"],
-]
-
-fn typed(rng_seed: u32) -> Text {
-  var rng = random.new(rng_seed)
-  typings.map(ways => ways[rng.below(ways.size)]).join("")
-}
-
 // Gives names to two lines, to two stations or to two power sections.
 fn renamed(kind: Int, first: Str, second: Str) -> Text {
   (a, b) = [("Red", "Green"), ("Hospital", "Zoo"), ("R3", "B3")][kind]
   riverton_text().replace(" {a}", " \"{first}\"").replace(" {b}", " \"{second}\"")
 }
 
-test "a name that's typed in two ways is refused" (first: u32, second: u32) {
-  kind = each(0..3)
-  if typed(first) != typed(second) {
-    expect network_file.read(renamed(kind, typed(first), typed(second))) fails Mistake { .. }
-  }
-
-  _ = network_file.read(renamed(kind, typed(first), "Other"))
+fn is_refused(text: Str) -> Bool {
+  _ = network_file.read(text) catch _ { return true }
+  false
 }
 
 test "a second spelling of a line, a station or a power section is refused" {
@@ -69,68 +49,6 @@ test "a second spelling of a line, a station or a power section is refused" {
   panic("it was accepted")
 }
 
-// Each row has ways to write one character of a name, and no two rows are the same character.
-const characters: List<List<Text>> = [
-  ["1", "１"],
-  ["2"],
-  ["٣"],
-  ["i", "I", "ı", "İ", "í", "Î", "i\u{308}"],
-  ["t", "T", "ț", "ţ", "Ť"],
-  ["e", "É", "ệ", "e\u{301}\u{323}"],
-  ["ο", "Ο", "ό", "Ὄ"],
-  ["σ", "ς", "Σ"],
-  ["c", "Ç"],
-  ["с", "С"],  // These are Cyrillic, as are the next two rows.
-  ["и", "И"],
-  ["й", "Й", "и\u{306}"],
-  ["か"],
-  ["が", "か\u{3099}"],
-  ["क"],
-  ["कु"],
-  ["+"],
-]
-
-const digit_rows = 3
-const breaks: List<Text> = [" ", "\u{a0}", "-", " – ", ".", "'", "’", "ʻ", "′", "/", "_", "(", "・"]
-
-// Writes these characters in any of their ways, with or without a break before each. It returns the
-// name, and the places where it has a break between two digits.
-fn spelled(edit rng: random.Rng, rows: [Int]) -> (Text, List<Int>) {
-  var name = "", digit_breaks = List<Int>()
-  for at, row in rows {
-    if rng.below(2) == 0 {
-      name.add(breaks[rng.below(breaks.size)])
-      if at > 0 and rows[at - 1] < digit_rows and row < digit_rows { digit_breaks.push(at) }
-    }
-
-    name.add(characters[row][rng.below(characters[row].size)])
-  }
-
-  (name, digit_breaks)
-}
-
-fn is_refused(text: Str) -> Bool {
-  _ = network_file.read(text) catch _ { return true }
-  false
-}
-
-test "two names are refused just if they're two spellings of one" (seed: u32) {
-  var rng = random.new(seed)
-  choices = if rng.below(3) == 0 { digit_rows + 1 } else { characters.size }
-  rows = List.filled_by(1 + rng.below(4), _ => rng.below(choices))
-  var other_rows = copy rows
-  if rng.below(2) == 0 {
-    at = rng.below(rows.size)
-    other_rows[at] = (rows[at] + 1) % characters.size
-  }
-
-  (first, first_breaks) = spelled(edit rng, rows)
-  (second, second_breaks) = spelled(edit rng, other_rows)
-  if first == second { return }
-  expect is_refused(renamed(each(0..3), first, second))
-    == (rows == other_rows and first_breaks == second_breaks)
-}
-
 test "any letter in capitals is a second spelling" {
   for code in 0x41..0x2000 {
     letter = "{Char.of(u32(code)) else panic("these are all characters")}"
@@ -152,4 +70,88 @@ test "names that differ in a letter, a sign or a break between digits are accept
   )
 
   _ = network_file.read(renamed(each(0..3), first, second))
+}
+
+// Each row has ways to write one character of a name, and no two rows are the same character.
+const characters: List<List<Text>> = [
+  ["1", "１"],
+  ["2"],
+  ["٣"],
+  ["i", "I", "ı", "İ", "í", "Î", "i\u{308}"],
+  ["t", "T", "ț", "ţ", "Ť"],
+  ["s", "S", "Ｓ"],
+  ["e", "é", "É", "ệ", "e\u{301}", "e\u{200d}\u{301}", "e\u{301}\u{323}"],
+  ["ο", "Ο", "ό", "Ὄ"],
+  ["σ", "ς", "Σ"],
+  ["c", "Ç"],
+  ["с", "С"],  // These are Cyrillic, as are the next two rows.
+  ["и", "И"],
+  ["й", "Й", "и\u{306}"],
+  ["か"],
+  ["が", "か\u{3099}"],
+  ["क"],
+  ["कु"],
+  ["+"],
+]
+
+const digit_rows = 3
+const spaces: List<Text> = [" ", "  ", "\u{a0}", "\u{202f}", "\u{3000}", " \u{200b} "]
+const apostrophes: List<Text> = ["'", "’", "‘", "ʼ", "ʻ", "´", "`", "′"]
+const dashes: List<Text> = ["-", "‐", "‑", "–", " – ", "—", "−"]
+const breaks: List<Text> = spaces + apostrophes + dashes + [".", "/", "_", "(", "・"]
+
+// These aren't breaks, even between two digits.
+const invisible: List<Text> = ["\u{ad}", "\u{feff}", "\u{2060}", "\u{200b}"]
+
+// Writes these characters in any of their ways, with or without breaks and invisible characters
+// around each. It returns the name, and the places where it has a break between two digits.
+fn spelled(edit rng: random.Rng, rows: [Int]) -> (Text, List<Int>) {
+  var name = "", digit_breaks = List<Int>()
+  for at in 0..=rows.size {
+    if rng.below(2) == 0 {
+      name.add(breaks[rng.below(breaks.size)])
+      if 0 < at < rows.size and rows[at - 1] < digit_rows and rows[at] < digit_rows {
+        digit_breaks.push(at)
+      }
+    }
+
+    if rng.below(4) == 0 { name.add(invisible[rng.below(invisible.size)]) }
+    if rows.get(at) is some(row) { name.add(characters[row][rng.below(characters[row].size)]) }
+  }
+
+  (name, digit_breaks)
+}
+
+test "any break or invisible character in a name makes a second spelling" {
+  (kind, mark) = (each(0..3), each(breaks + invisible))
+  for name in ["{mark}StYard", "St{mark}Yard", "StYard{mark}"] {
+    expect is_refused(renamed(kind, "StYard", name))
+  }
+}
+
+test "a name that's typed in two ways is refused, and either way alone is accepted" (seed: u32) {
+  var rng = random.new(seed)
+  letters = List.filled_by(12, _ => digit_rows + rng.below(characters.size - digit_rows))
+  (first, _) = spelled(edit rng, letters)
+  (second, _) = spelled(edit rng, letters)
+  kind = each(0..3)
+  if first != second { expect is_refused(renamed(kind, first, second)) }
+  expect not is_refused(renamed(kind, first, "Other"))
+}
+
+test "two names are refused just if they're two spellings of one" (seed: u32) {
+  var rng = random.new(seed)
+  choices = if rng.below(3) == 0 { digit_rows + 1 } else { characters.size }
+  rows = List.filled_by(1 + rng.below(4), _ => rng.below(choices))
+  var other_rows = copy rows
+  if rng.below(2) == 0 {
+    at = rng.below(rows.size)
+    other_rows[at] = (rows[at] + 1) % characters.size
+  }
+
+  (first, first_breaks) = spelled(edit rng, rows)
+  (second, second_breaks) = spelled(edit rng, other_rows)
+  if first == second { return }
+  expect is_refused(renamed(each(0..3), first, second))
+    == (rows == other_rows and first_breaks == second_breaks)
 }
