@@ -12,6 +12,18 @@ pub fn riverton_text() -> Str { riverton_file.utf8() else panic("the example is 
 
 pub fn riverton() -> Network { network_file.read(riverton_text()).subway }
 
+// The smallest network that's accepted.
+pub const tiny: Str = """
+  network Tiny
+  buses every 5 turn 1
+  line A every 5 trains 2
+  station X
+  crossover turn 2
+  tunnel run 2 bus 5 power P
+  station Y
+  crossover turn 2
+  """
+
 // A line whose two directions may share one track.
 pub const five_stations: Str = """
   network Tiny
