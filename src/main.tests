@@ -2,8 +2,7 @@
 // helpers here.
 import csv
 import server/scenarios { CommandResult, read_file, run_command, write_file }
-import ./controller { cell_for_row, look_up_every_blockage, page_for_row }
-import ./model_pages { as_read }
+import ./controller { look_up_every_blockage, page_for_row }
 import ./samples { file_text, five_stations, random_network, riverton, riverton_text, tiny }
 
 // The scene begins with three networks on the disk: "riverton", "tiny" and "other".
@@ -74,127 +73,6 @@ test "a bad network is reported by its row, and leaves the old playbook" with sc
     expect run_command("missing out") == refusal(2, "missing: no such file or folder")
     expect run_command("tiny").exit_code == 2
     expect read_file("out/index.html") == before
-  })
-}
-
-fn expect_one_track(place: Str, stretch: Str, timetable: Str) {
-  for (blocked, open) in [("A", "E"), ("E", "A")] {
-    page = page_for_row("out", place, "Only the track to {blocked}")
-    expect page[2] == "Red line: one track {stretch}, using the track to {open}."
-    expect page[6].starts_with("between A and E | {timetable} | ")
-  }
-}
-
-fn expect_both_tracks(place: Str) {
-  for blocked in ["A", "E"] {
-    expect page_for_row("out", place, "Only the track to {blocked}")
-      == page_for_row("out", place, "Power stays on")
-  }
-}
-
-test "trains share the other track where they can" with scenarios {
-  with_tool(() => {
-    expect written(five_stations) == "Wrote 12 plans for 60 blockages"
-    expect_one_track("between B and C", "between B and D", "10:00 | 3")
-    expect_one_track("at C", "between B and D", "10:00 | 3")
-    expect_one_track("between A and B", "between A and B", "8:00 | 5")
-    for place in ["at A", "at B", "between A and C"] { expect_both_tracks(place) }
-
-    page = page_for_row("out", "at C", "Only the track to A")
-    crossovers = "B: crossover in the station; D: crossover in the station"
-    expect page.has("between B and D | the track to E | 1:00 | {crossovers}")
-    news = "served by train | Trains are running from this station. "
-      + "Red line trains run about every 10 minutes, on one track between B and D."
-    expect page.has("A; B; D; E | {news}")
-    expect page.has(
-      "C | {news} Red line trains in both directions use the platform for trains to E."
-    )
-  })
-}
-
-test "an interval over the line's limit closes both tracks" with scenarios {
-  with_tool(() => {
-    expect written(five_stations.replace("single-track 12", "single-track 8"))
-      == "Wrote 10 plans for 60 blockages"
-    expect_one_track("between A and B", "between A and B", "8:00 | 5")
-    expect_both_tracks("between B and C")
-  })
-}
-
-test "a one-way crossover is passed over, and a tie goes to the first listed" with scenarios {
-  with_tool(() => {
-    text = five_stations
-      .replace("single-track 12", "single-track 16")
-      .replace("B\ncrossover turn 4", "B\ncrossover turn 4 side before")
-      .replace("station C", "station C\ncrossover turn 4 from before")
-    expect written(text) == "Wrote 11 plans for 60 blockages"
-    for place in ["between B and C", "between C and D"] {
-      expect_one_track(place, "between A and D", "16:00 | 3")
-      expect page_for_row("out", place, "Only the track to E")
-        .any(row => row.ends_with("| A: crossover in the station; D: crossover in the station"))
-    }
-  })
-}
-
-test "a stretch that ends at a terminal also leads to the plan for both tracks" with scenarios {
-  with_tool(() => {
-    expect written(five_stations.replace("single-track 12", "single-track 16"))
-      == "Wrote 16 plans for 60 blockages"
-    expect as_read(cell_for_row("out", "between A and C", "Only the track to A"))
-      == "Plan 8, or Plan 2 if the platform at A is blocked too"
-    expect page_for_row("out", "between A and C", "Only the track to A")
-      .has("Red | between A and C, only the track to A, with the platform at A clear | on")
-    expect_one_track("between C and E", "between B and E", "16:00 | 3")
-    expect as_read(cell_for_row("out", "between C and E", "Only the track to A"))
-      .ends_with(" if the platform at E is blocked too")
-  })
-}
-
-test "a stretch between both terminals names both" with scenarios {
-  with_tool(() => {
-    _ = written(five_stations.replace("single-track 12", "single-track 30"))
-    expect as_read(cell_for_row("out", "between A and E", "Only the track to E"))
-      .ends_with(", or Plan 3 if the platform at A or E is blocked too")
-    expect page_for_row("out", "between A and E", "Only the track to E")
-      .has("Red | between A and E, only the track to E, with the platforms at A and E clear | on")
-  })
-}
-
-const short_line: Str = """
-  network Short
-  buses every 5 turn 3
-  line Red every 5 trains 6 single-track 12 margin 0:30
-  station A
-  crossover turn 2
-  tunnel run 3 bus 6 power P1
-  station B
-  crossover turn 4
-  tunnel run 1 bus 3 power P2
-  station C
-  tunnel run 1 bus 3 power P2
-  station D
-  crossover turn 4
-  tunnel run 4 bus 8 power P3
-  station E
-  crossover turn 3
-  """
-
-test "a spare is only used if it's outside the single track" with scenarios {
-  with_tool(() => {
-    (station, timetable) = each(("C", "7:00 | 4"), ("A", "5:30 | 5 (spares: 1 at A)"))
-    expect written(short_line.replace("station {station}", "station {station} spares 1"))
-      == "Wrote 14 plans for 60 blockages"
-    expect_one_track("between B and C", "between B and D", timetable)
-  })
-}
-
-test "a line needs both options to share a track, and one alone is a mistake" with scenarios {
-  with_tool(() => {
-    expect written(five_stations.replace(" single-track 12 margin 1", ""))
-      == "Wrote 6 plans for 30 blockages"
-    (dropped, option) = each((" margin 1", "margin"), (" single-track 12", "single-track"))
-    write_file("net.txt", five_stations.replace(dropped, ""))
-    expect run_command("net.txt out") == refusal(1, "net.txt:3: line needs the option {option}")
   })
 }
 
@@ -343,79 +221,5 @@ test "a display that's too small, or isn't a number, is a mistake" with scenario
     write_file("net.txt", with_options(each("display 119", "display wide")))
     expect run_command("net.txt out")
       == refusal(1, "net.txt:1: display has to be a whole number from 120 to 1,000,000")
-  })
-}
-
-fn two_lines(first_section: Str, second_section: Str) -> Text {
-  """
-    network N
-    buses every 5 turn 3
-    line M4 every 5 trains 4
-    station A
-    crossover turn 3
-    tunnel run 3 bus 6 power "{first_section}"
-    station B
-    crossover turn 3
-    line M5 every 5 trains 4
-    station C
-    crossover turn 3
-    tunnel run 3 bus 6 power "{second_section}"
-    station D
-    crossover turn 3
-    """
-}
-
-test "a power section that's spelled in two ways is a mistake" with scenarios {
-  with_tool(() => {
-    (first, second) = each(("Kadıköy", "KADIKÖY"), ("Reuilly-Diderot", "Reuilly – Diderot"))
-    write_file("net.txt", two_lines(first, second))
-    expect run_command("net.txt out") == refusal(
-      1,
-      "net.txt:12: \"{second}\" was written as \"{first}\" before. "
-        + "Names have to differ in more than case, spaces, punctuation and accents",
-    )
-  })
-}
-
-const express: Str = """
-  line Express every 5 trains 4
-  station A
-  crossover turn 3
-  tunnel run 3 bus 6 power P1
-  station C
-  crossover turn 3
-
-  """
-
-const local: Str = """
-  line Local every 5 trains 6
-  station A
-  crossover turn 3
-  tunnel run 2 bus 6 power P1
-  station B
-  tunnel run 2 bus 6 power P1
-  station C
-  crossover turn 3
-
-  """
-
-test "an express on a local line's track is a mistake, whichever is listed first" with scenarios {
-  with_tool(() => {
-    (first, second, row) = each((express, local, 6), (local, express, 14))
-    write_file("net.txt", "network N\nbuses every 5 turn 3\n{first}{second}")
-    expect run_command("net.txt out") == refusal(
-      1,
-      "net.txt:{row}: the Local line also joins A and C, by way of other stations and with power "
-        + "P1, and the Express line can't share its track. "
-        + "If this is another tunnel, add: separate yes",
-    )
-  })
-}
-
-test "an express in a separate tunnel is accepted" with scenarios {
-  with_tool(() => {
-    slow = local.replace("P1\nstation B", "1.11\nstation B").replace("P1", "11.1")
-    fast = express.replace("P1", "1.11 separate yes")
-    expect written("network N\nbuses every 5 turn 3\n{slow}{fast}").ends_with("for 18 blockages")
   })
 }

@@ -1,5 +1,29 @@
 import random
+import server/scenarios { run_command, write_file }
+import ./main { refusal, with_tool, written }
 import ./network_file { complaint }
+
+const express: Str = """
+  line Express every 5 trains 4
+  station A
+  crossover turn 3
+  tunnel run 3 bus 6 power P1
+  station C
+  crossover turn 3
+
+  """
+
+const local: Str = """
+  line Local every 5 trains 6
+  station A
+  crossover turn 3
+  tunnel run 2 bus 6 power P1
+  station B
+  tunnel run 2 bus 6 power P1
+  station C
+  crossover turn 3
+
+  """
 
 test "a second tunnel between two stations has to be called separate" {
   expect complaint(`"Botanic Garden"`, "Riverside").starts_with("55: the Red line also joins")
@@ -7,6 +31,27 @@ test "a second tunnel between two stations has to be called separate" {
     == "accepted"
   expect complaint("G1\n  station \"Botanic Garden\"", "G1 separate no\nstation Riverside")
     .starts_with("55: the Red line also joins")
+}
+
+test "an express on a local line's track is a mistake, whichever is listed first" with scenarios {
+  with_tool(() => {
+    (first, second, row) = each((express, local, 6), (local, express, 14))
+    write_file("net.txt", "network N\nbuses every 5 turn 3\n{first}{second}")
+    expect run_command("net.txt out") == refusal(
+      1,
+      "net.txt:{row}: the Local line also joins A and C, by way of other stations and with power "
+        + "P1, and the Express line can't share its track. "
+        + "If this is another tunnel, add: separate yes",
+    )
+  })
+}
+
+test "an express in a separate tunnel is accepted" with scenarios {
+  with_tool(() => {
+    slow = local.replace("P1\nstation B", "1.11\nstation B").replace("P1", "11.1")
+    fast = express.replace("P1", "1.11 separate yes")
+    expect written("network N\nbuses every 5 turn 3\n{slow}{fast}").ends_with("for 18 blockages")
+  })
 }
 
 // One tunnel of a made-up line.

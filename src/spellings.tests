@@ -1,7 +1,28 @@
 import random
+import server/scenarios { run_command, write_file }
+import ./main { refusal, with_tool }
 import ./network_file { complaint }
 import ./samples { riverton_text }
 import ./statement { Mistake }
+
+fn two_lines(first_section: Str, second_section: Str) -> Text {
+  """
+    network N
+    buses every 5 turn 3
+    line M4 every 5 trains 4
+    station A
+    crossover turn 3
+    tunnel run 3 bus 6 power "{first_section}"
+    station B
+    crossover turn 3
+    line M5 every 5 trains 4
+    station C
+    crossover turn 3
+    tunnel run 3 bus 6 power "{second_section}"
+    station D
+    crossover turn 3
+    """
+}
 
 test "a name means one thing, and has one spelling" {
   expect complaint("line Blue", "line RED") == "32: there's already a line called RED"
@@ -47,6 +68,18 @@ test "a second spelling of a line, a station or a power section is refused" {
   }
 
   panic("it was accepted")
+}
+
+test "a power section that's spelled in two ways is a mistake" with scenarios {
+  with_tool(() => {
+    (first, second) = each(("Kadıköy", "KADIKÖY"), ("Reuilly-Diderot", "Reuilly – Diderot"))
+    write_file("net.txt", two_lines(first, second))
+    expect run_command("net.txt out") == refusal(
+      1,
+      "net.txt:12: \"{second}\" was written as \"{first}\" before. "
+        + "Names have to differ in more than case, spaces, punctuation and accents",
+    )
+  })
 }
 
 test "any letter in capitals is a second spelling" {
