@@ -1,16 +1,43 @@
 // These tests run the real main, and look at what it leaves in the folder.
 import sim
 import server/scenarios {
-  check_all_or_nothing, check_concurrent, read_file, run_command, write_file,
+  CommandResult, check_all_or_nothing, check_concurrent, read_file, run_command, write_file,
 }
+import ./controller { page_for_row }
 import ./main { refusal, with_tool }
-import ./samples { file_text, random_network, tiny }
+import ./samples { file_text, random_network, three_lines, tiny, uneven_line }
 
 test "a new playbook leaves no page of the old one" with scenarios {
   with_tool(() => {
     expect run_command("riverton out").exit_code == 0
     expect run_command("tiny out").stdout.starts_with("Wrote 1 plan for 6 blockages")
     expect read_file("out/plan-1.html") is not none and read_file("out/plan-2.html") is none
+  })
+}
+
+test "a playbook of fewer lines leaves no page of the others" with scenarios {
+  with_tool(() => {
+    write_file("net.txt", three_lines())
+    write_file("other.txt", uneven_line)
+    expect run_command("net.txt out")
+      == CommandResult { stdout: "Wrote 4 plans for 36 blockages to out (edition 245e214f).\n" }
+    expect run_command("other.txt out")
+      == CommandResult { stdout: "Wrote 9 plans for 40 blockages to out (edition 8df3158c).\n" }
+    expect read_file("out/line-2.html") is none
+
+    page = page_for_row("out", "between A and B", "Only the track to A")
+    expect page[1..3] == ["Plan 4", "Red line: one track between A and C, using the track to D."]
+    expect page[6].starts_with("between A and D | 12:00 | 3 ")
+  })
+}
+
+test "nothing is added to a folder that only has somebody's notes" with scenarios {
+  with_tool(() => {
+    write_file("out/notes.txt", "mine")
+    expect run_command("tiny out")
+      == refusal(3, "out wasn't replaced, as notes.txt in it isn't part of a playbook")
+    expect read_file("out/notes.txt") == "mine"
+    expect scenarios.count_files_containing("Edition") == 0
   })
 }
 

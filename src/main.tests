@@ -18,6 +18,13 @@ pub fn refusal(exit_code: u8, message: Str) -> CommandResult {
   CommandResult { exit_code, stderr: "subway-playbook: {message}\n" }
 }
 
+// Expects this mistake, given as its row and message, and that no page is written.
+pub fn expect_mistake(text: Str, mistake: Str) {
+  write_file("net.txt", text)
+  expect run_command("net.txt out") == refusal(1, "net.txt:{mistake}")
+  expect scenarios.count_files_containing("Edition") == 0
+}
+
 // Writes a network's playbook, checks all of it against the model, and returns the summary.
 pub fn written(text: Str) -> Text {
   write_file("net.txt", text)
@@ -60,6 +67,13 @@ test "a made-up network's index leads from every blockage to its answer" (seed: 
     write_file("made-up", file_text(subway))
     expect run_command("made-up out").exit_code == 0
     look_up_every_blockage(subway, "out")
+  })
+}
+
+test "a network file that's missing is reported, and nothing is written" with scenarios {
+  with_tool(() => {
+    expect run_command("missing.txt out") == refusal(2, "missing.txt: no such file or folder")
+    expect scenarios.count_files_containing("Edition") == 0
   })
 }
 

@@ -3,7 +3,7 @@ import csv
 import server/scenarios { read_file, run_command, write_file }
 import ./controller { page_for_row }
 import ./main { refusal, with_tool, written }
-import ./samples { five_stations }
+import ./samples { five_stations, line_through_central, three_lines }
 
 // The five stations, on a line where every blockage closes both tracks.
 const no_sharing: Text = five_stations.replace(" single-track 12 margin 1", "")
@@ -28,20 +28,6 @@ const four_stations: Str = """
   station D
   crossover turn 4
   """
-
-fn line_through_central(name: Str) -> Text {
-  """
-    line {name} every 5 trains 6
-    station {name}1
-    crossover turn 3
-    tunnel run 2 bus 6 power {name}
-    station Central
-    tunnel run 2 bus 6 power {name}
-    station {name}2
-    crossover turn 3
-
-    """
-}
 
 const trains_to_b: Str = "Trains are running from this station. Red line trains from here only run between A and B, about every 7 minutes."
 const take_the_bus: Str = "No trains are running from this station. Replacement buses stop here. For the Red line, take the bus from here."
@@ -130,13 +116,27 @@ test "a display with no room for the platform is a mistake, and nothing is writt
 
 test "an interchange's display keeps the line that has no trains" with scenarios {
   with_tool(() => {
-    lines = ["Red", "Blue", "Green", "Yellow"].map(name => line_through_central(name))
+    names = ["Red", "Blue", "Green", "Yellow"]
+    lines = names.map(name => line_through_central(name, section: name))
     expect written("network N display 160\nbuses every 5 turn 3\n{lines.join("")}")
       == "Wrote 4 plans for 48 blockages"
     rows = csv.rows(read_file("out/messages-4.csv") else panic("each line has one plan"), ',')
     expect display_of("Central", rows)
       == "Trains are running from this station. The Red line is running normally. "
         + "The Blue line is running normally. For the Yellow line, take the bus from here."
+  })
+}
+
+test "a display may lose the bus for one line, and isn't refused for that" with scenarios {
+  with_tool(() => {
+    expect written(three_lines()) == "Wrote 4 plans for 36 blockages"
+    expect page_for_row("out", "at Central", "Power is switched off")[1..3] == [
+      "Plan 2",
+      "Red line: no trains between Red1 and Red2. Blue line: no trains between Blue1 and Blue2.",
+    ]
+
+    expect display_of("Central", messages_for("at Central", "Power is switched off"))
+      == "Trains are running from this station. For the Red line, take the bus from here."
   })
 }
 

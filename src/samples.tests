@@ -44,6 +44,46 @@ pub const five_stations: Str = """
   crossover turn 4
   """
 
+// Another such line, with a spare, a crossover in a tunnel and a station that has no bus stop.
+pub const uneven_line: Str = """
+  network N
+  buses every 5 turn 3
+  line Red every 4 trains 9 single-track 20 margin 1
+  station A spares 1
+  crossover turn 4
+  tunnel run 3 bus 6 power P1
+  station B
+  crossover turn 4 side after
+  tunnel run 2 bus 5 power P2
+  station C bus-stop no
+  tunnel run 2 bus 5 power P2
+  station D
+  crossover turn 6 berths 2
+
+  """
+
+pub fn line_through_central(name: Str, section: Str) -> Text {
+  """
+    line {name} every 5 trains 6
+    station {name}1
+    crossover turn 3
+    tunnel run 2 bus 6 power {section}
+    station Central
+    tunnel run 2 bus 6 power {section}
+    station {name}2
+    crossover turn 3
+
+    """
+}
+
+// Three lines that meet at Central, with small displays. Red and Blue share a power section.
+pub fn three_lines() -> Text {
+  "network N display 120\nbuses every 5 turn 3\n"
+    + line_through_central("Red", "P")
+    + line_through_central("Blue", "P")
+    + line_through_central("Green", "G")
+}
+
 pub fn numbers(from: Int, to: Int) -> List<Int> { List.filled_by(to - from, at => from + at) }
 
 // Some of these have to be quoted in a network file, escaped on a page or quoted in a CSV file.

@@ -1,6 +1,6 @@
 import random
-import server/scenarios { run_command, write_file }
-import ./main { refusal, with_tool, written }
+import server/scenarios
+import ./main { expect_mistake, with_tool, written }
 import ./network_file { complaint }
 
 const express: Str = """
@@ -25,6 +25,18 @@ const local: Str = """
 
   """
 
+fn shuttle(name: Str, trains: Int, from: Str, to: Str, section: Str) -> Text {
+  """
+    line {name} every 5 trains {trains}
+    station {from}
+    crossover turn 3
+    tunnel run 3 bus 6 power {section}
+    station {to}
+    crossover turn 3
+
+    """
+}
+
 test "a second tunnel between two stations has to be called separate" {
   expect complaint(`"Botanic Garden"`, "Riverside").starts_with("55: the Red line also joins")
   expect complaint("G1\n  station \"Botanic Garden\"", "G1 separate yes\nstation Riverside")
@@ -36,10 +48,9 @@ test "a second tunnel between two stations has to be called separate" {
 test "an express on a local line's track is a mistake, whichever is listed first" with scenarios {
   with_tool(() => {
     (first, second, row) = each((express, local, 6), (local, express, 14))
-    write_file("net.txt", "network N\nbuses every 5 turn 3\n{first}{second}")
-    expect run_command("net.txt out") == refusal(
-      1,
-      "net.txt:{row}: the Local line also joins A and C, by way of other stations and with power "
+    expect_mistake(
+      "network N\nbuses every 5 turn 3\n{first}{second}",
+      "{row}: the Local line also joins A and C, by way of other stations and with power "
         + "P1, and the Express line can't share its track. "
         + "If this is another tunnel, add: separate yes",
     )
@@ -51,6 +62,26 @@ test "an express in a separate tunnel is accepted" with scenarios {
     slow = local.replace("P1\nstation B", "1.11\nstation B").replace("P1", "11.1")
     fast = express.replace("P1", "1.11 separate yes")
     expect written("network N\nbuses every 5 turn 3\n{slow}{fast}").ends_with("for 18 blockages")
+  })
+}
+
+test "a shared tunnel is reported before a later line's mistake" with scenarios {
+  with_tool(() => {
+    lines = shuttle("Red", 4, "A", "B", "P") + shuttle("Blue", 4, "B", "A", "Q")
+    expect_mistake(
+      "network N\nbuses every 5 turn 3\n{lines}{shuttle("Green", 2, "X", "Y", "G")}",
+      "12: the Red line also joins B and A, and lines can't share track. "
+        + "If this is another tunnel, add: separate yes",
+    )
+  })
+}
+
+test "a later line's mistake is reported before an express" with scenarios {
+  with_tool(() => {
+    expect_mistake(
+      "network N\nbuses every 5 turn 3\n{express}{local}{shuttle("Green", 2, "X", "Y", "G")}",
+      "17: too few trains: normal service takes 3, and the stations' spares add 0",
+    )
   })
 }
 

@@ -1,6 +1,6 @@
 import random
-import server/scenarios { run_command, write_file }
-import ./main { refusal, with_tool }
+import server/scenarios
+import ./main { expect_mistake, with_tool }
 import ./network_file { complaint }
 import ./samples { riverton_text }
 import ./statement { Mistake }
@@ -73,10 +73,19 @@ test "a second spelling of a line, a station or a power section is refused" {
 test "a power section that's spelled in two ways is a mistake" with scenarios {
   with_tool(() => {
     (first, second) = each(("Kadıköy", "KADIKÖY"), ("Reuilly-Diderot", "Reuilly – Diderot"))
-    write_file("net.txt", two_lines(first, second))
-    expect run_command("net.txt out") == refusal(
-      1,
-      "net.txt:12: \"{second}\" was written as \"{first}\" before. "
+    expect_mistake(
+      two_lines(first, second),
+      "12: \"{second}\" was written as \"{first}\" before. "
+        + "Names have to differ in more than case, spaces, punctuation and accents",
+    )
+  })
+}
+
+test "a line that's named again in another spelling is a mistake" with scenarios {
+  with_tool(() => {
+    expect_mistake(
+      two_lines("P", "Q").replace("M4", "Red-1").replace("M5", `"red 1"`),
+      "9: there's already a line called red 1, written as \"Red-1\". "
         + "Names have to differ in more than case, spaces, punctuation and accents",
     )
   })
