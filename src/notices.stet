@@ -19,39 +19,20 @@ pub data Sentence { text: Text, priority: Priority = :background }
 pub data Notice { station: Text, status: Status, advice: List<Sentence> }
 
 pub fn Notice.message(self) -> Text {
+  claim result == opening(@status).bytes + joined(@advice)
   claim result.starts_with(rules.words_for(@status))
 
-  @cut(:background, @advice.size)
-}
-
-// The message without its advice below this priority, or that of this priority from `at` onward.
-pub fn Notice.cut(self, priority: Priority, at: Int) -> Text {
-  claim result == @whole_sentences(priority, at)
-
   var text = opening(@status)
-  for position, sentence in @advice {
-    if Int(sentence.priority) > Int(priority) or (sentence.priority == priority and position < at) {
-      text.add(sentence.text)
-    }
-  }
-
+  for sentence in @advice { text.add(sentence.text) }
   text
 }
 
-// The sentences that give the status, and then some of the advice, each of them whole and in order.
-pub spec fn Notice.whole_sentences(self, priority: Priority, at: Int) -> [u8] {
-  opening(@status).bytes + kept_advice(@advice, priority, at)
-}
-
-pub spec fn kept_advice(advice: [Sentence], priority: Priority, at: Int) -> [u8] {
+pub spec fn joined(advice: [Sentence]) -> [u8] {
   last = advice.last() else return []
-  is_dropped =
-    Int(last.priority) < Int(priority) or (last.priority == priority and advice.size > at)
-  kept_advice(advice[..advice.size - 1], priority, at)
-    + if is_dropped { [] } else { last.text.bytes }
+  joined(advice[..advice.size - 1]) + last.text.bytes
 }
 
-table opening(status: Status) -> Text {
+pub table opening(status: Status) -> Text {
   :train  => "Trains are running from this station."
   :bus    => "No trains are running from this station. Replacement buses stop here."
   :closed => "This station is closed. No trains or replacement buses stop here."
