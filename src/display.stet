@@ -5,16 +5,19 @@ import ./notices { Notice, Priority, Sentence }
 import ./playbook { Playbook }
 import ./rules
 
-// The smallest display that holds each station's status and platform, under every plan.
+// The smallest display that holds each station's status and platform, under every plan. Only the
+// blocked line ever works on one track, and it calls at a station once, so no message has two
+// sentences about platforms. That line calls at all its stops, so their status is always `train`.
+// Any status alone fits the smallest display that's allowed.
 pub fn least_size(book: Playbook) -> Int {
   var least = network.min_display
   for plan in book.plans {
     for number, line in book.subway.lines {
       if plan.lines[number].one_track is none { continue }
-      for at, stop in line.stops {
-        advice = notices.shared_platform_news(line, plan.lines[number], at)
-        least =
-          max(least, width(Notice { station: stop.station, status: :train, advice }.message()))
+      for stop in 0..line.stops.size {
+        for sentence in notices.platform_to_use(line, plan.lines[number], stop) {
+          least = max(least, width(notices.opening(:train) + sentence.text))
+        }
       }
     }
   }

@@ -116,9 +116,9 @@ fn advice_by_station(subway: Network, plan: Plan) -> Map<Text, List<Sentence>> {
     for at, stop in line.stops {
       advice.get_or_insert(stop.station, []).append(
         if line_plan.one_track is none {
-          platform_news(line, line_plan, at) + news
+          news_from_here(line, line_plan, at) + news
         } else {
-          news + shared_platform_news(line, line_plan, at)
+          news + platform_to_use(line, line_plan, at)
         }
       )
     }
@@ -136,7 +136,8 @@ fn advice_by_station(subway: Network, plan: Plan) -> Map<Text, List<Sentence>> {
   advice
 }
 
-fn platform_news(line: Line, plan: LinePlan, stop: Int) -> List<Sentence> {
+// What this line offers at one of its stops.
+fn news_from_here(line: Line, plan: LinePlan, stop: Int) -> List<Sentence> {
   if plan.is_normal(line) {
     return [Sentence { text: " The {line.name} line is running normally." }]
   }
@@ -156,7 +157,8 @@ fn platform_news(line: Line, plan: LinePlan, stop: Int) -> List<Sentence> {
   [Sentence { text, priority: :no_trains }] + nearest_news(line, plan, stop)
 }
 
-pub fn shared_platform_news(line: Line, plan: LinePlan, stop: Int) -> List<Sentence> {
+// Which platform to use, at a stop where the other is closed.
+pub fn platform_to_use(line: Line, plan: LinePlan, stop: Int) -> List<Sentence> {
   track = plan.shared_platform(stop) else return []
   platform = "the platform for trains to {line.destination(track)}"
   text = " {line.name} line trains in both directions use {platform}."
