@@ -101,12 +101,12 @@ fn through_service(line: Line, sharing: Sharing, clear: [Bool], stretch: Stretch
   )
 
   (firsts, lasts) = (terminal_turns(line, clear, :after), terminal_turns(line, clear, :before))
-  choices = schedules(line, sharing, stretch, firsts, lasts)
+  choices = one_track_choices(line, sharing, stretch, firsts, lasts)
   choices.min_by(service => (service.interval, service.turning_time()))
 }
 
 // Returns a service for each pair of ways to turn that gives one within the line's limit.
-fn schedules(
+fn one_track_choices(
   line: Line,
   sharing: Sharing,
   stretch: Stretch,
@@ -125,7 +125,9 @@ fn schedules(
   var found = List<Service>()
   for first in firsts {
     for last in lasts {
-      if schedule(line, sharing, stretch, first, last) is some(service) { found.push(service) }
+      if one_track_service(line, sharing, stretch, first, last) is some(service) {
+        found.push(service)
+      }
     }
   }
 
@@ -168,7 +170,13 @@ fn terminal_turns(line: Line, clear: [Bool], from: Side) -> List<Turn> {
 }
 
 // Runs as often as the single track, these crossovers and the trains allow.
-fn schedule(line: Line, sharing: Sharing, stretch: Stretch, first: Turn, last: Turn) -> Service? {
+fn one_track_service(
+  line: Line,
+  sharing: Sharing,
+  stretch: Stretch,
+  first: Turn,
+  last: Turn,
+) -> Service? {
   proved require 0 <= stretch.first < stretch.last <= line.tunnels.size
   spec working = Working {
     from: stretch.first,
@@ -184,7 +192,7 @@ fn schedule(line: Line, sharing: Sharing, stretch: Stretch, first: Turn, last: T
 
   claim terms.fails_below(line, working, result?.interval else sharing.longest_interval + 1)
 
-  available = available_trains(line, stretch)
+  available = trains_for_one_track(line, stretch)
   on_one_track = stretch.time(line)
   turning = max(first.crossover.spacing(), last.crossover.spacing())
   least = max(max(Int(line.interval), turning), 2 * (on_one_track + sharing.margin))
@@ -216,13 +224,13 @@ fn schedule(line: Line, sharing: Sharing, stretch: Stretch, first: Turn, last: T
 fn missed_turns(time: Int, interval: Int) -> Int { (2 * time + interval - 1) / (2 * interval) }
 
 // Nothing counts on a spare inside the stretch, or on a train that may be on its closed track.
-fn available_trains(line: Line, stretch: Stretch) -> Int {
+fn trains_for_one_track(line: Line, stretch: Stretch) -> Int {
   proved require 0 <= stretch.first < stretch.last <= line.tunnels.size
   claim result == terms.trains_left(line, stretch.first, stretch.last)
 
   inside = spare_trains(line.stops[stretch.first + 1..stretch.last])
   caught = stretch.time(line).ceil_div(line.interval)
-  trains.available_trains(line, 0, line.tunnels.size) - inside - caught
+  trains.trains_on_piece(line, 0, line.tunnels.size) - inside - caught
 }
 
 proof fn fewest_trains(line: Line, working: Working, interval: Int, needed: Int, count: Int) {

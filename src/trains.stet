@@ -83,7 +83,7 @@ fn longest_service(line: Line, open: [Bool], start: Int, end: Int) -> Service? {
 
   first = try first_end(line, open, start, end)
   last = try last_end(line, open, first, end)
-  available = available_trains(line, first, last)
+  available = trains_on_piece(line, first, last)
   prove every from in first..last {
     every to in from + 1..last + 1 { rules.sure_trains(line, from, to) <= available }
   } by {
@@ -160,7 +160,7 @@ fn best_service(line: Line, open: [Bool], first: Int, last: Int, available: Int)
   claim if first == 0 and last == open.size { result.interval == line.interval }
 
   (firsts, lasts) = (turns_at(line, open, first, :after), turns_at(line, open, last, :before))
-  choices = schedules(line, firsts, lasts, available)
+  choices = two_track_choices(line, firsts, lasts, available)
   best = choices.min_by(service => (service.interval, service.turning_time()))
     else panic("each end has a crossover")
   prove every other in choices {
@@ -194,7 +194,7 @@ fn best_service(line: Line, open: [Bool], first: Int, last: Int, available: Int)
 }
 
 // Returns a service for each way to turn at one end and each way to turn at the other.
-fn schedules(line: Line, firsts: [Turn], lasts: [Turn], available: Int) -> List<Service> {
+fn two_track_choices(line: Line, firsts: [Turn], lasts: [Turn], available: Int) -> List<Service> {
   proved require available >= 1 and every first in firsts {
     every last in lasts { 0 <= first.stop < last.stop <= line.tunnels.size }
   }
@@ -211,7 +211,7 @@ fn schedules(line: Line, firsts: [Turn], lasts: [Turn], available: Int) -> List<
 
   var found = List<Service>()
   for first in firsts {
-    for last in lasts { found.push(schedule(line, first, last, available)) }
+    for last in lasts { found.push(two_track_service(line, first, last, available)) }
   }
 
   found
@@ -222,7 +222,7 @@ pub fn Service.turning_time(self) -> Int { @first.crossover.turn + @last.crossov
 // No train can pass a blockage, so a piece of line has only its stations' spares and the trains
 // that are on it at the time. Those run one interval apart, so any part of their round trip is sure
 // to hold one for each whole interval that it lasts.
-pub fn available_trains(line: Line, first: Int, last: Int) -> Int {
+pub fn trains_on_piece(line: Line, first: Int, last: Int) -> Int {
   proved require 0 <= first < last <= line.tunnels.size
   claim result == rules.sure_trains(line, first, last)
   claim timetable.always_holds(line, first, last, result) by {
@@ -262,7 +262,7 @@ spec fn Service.is_scheduled(self, line: Line, available: Int) -> Bool {
 }
 
 // Runs as often as the crossovers and the trains allow, but no more often than normal.
-fn schedule(line: Line, first: Turn, last: Turn, available: Int) -> Service {
+fn two_track_service(line: Line, first: Turn, last: Turn, available: Int) -> Service {
   proved require available >= 1 and 0 <= first.stop < last.stop <= line.tunnels.size
   claim result.first == first and result.last == last and result.is_scheduled(line, available)
 

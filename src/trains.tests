@@ -67,7 +67,7 @@ test "slow sidings at a terminal don't make a line too short of trains to be acc
 
 test "a piece doesn't count on trains in a terminal's sidings, which normal service needn't use" {
   text = with_sidings_at("Harbor").replace("trains 10", "trains 20")
-  expect available_trains(network_file.read(text).subway.lines[1], 0, 2) == 3
+  expect trains_on_piece(network_file.read(text).subway.lines[1], 0, 2) == 3
 }
 
 test "sidings are used where they let trains run more often" {
