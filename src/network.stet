@@ -39,12 +39,21 @@ pub data Stop {
   has_bus_stop: Bool = true,
 }
 
-// Returns the crossovers that can reverse the trains that come from this side. To use one on the
-// far side, a train has to run past the platform and into the next tunnel.
-pub fn Stop.usable_crossovers(self, from: Side, is_far_side_open: Bool) -> List<Crossover> {
+// Returns the crossovers that can reverse the trains that come from this side. One that lies in a
+// tunnel can only be used if that tunnel is open.
+pub fn Stop.usable_crossovers(
+  self,
+  from: Side,
+  is_open_before: Bool,
+  is_open_after: Bool,
+) -> List<Crossover> {
   @crossovers.filter(crossover => {
     takes_them = crossover.from is none or crossover.from == from
-    takes_them and (crossover.side is none or crossover.side == from or is_far_side_open)
+    takes_them and match crossover.side {
+      none => true
+      some(:before) => is_open_before
+      some(:after) => is_open_after
+    }
   })
 }
 
@@ -152,7 +161,9 @@ fn terminal_turn(terminal: Stop, from: Side, interval: Seconds) -> Seconds {
     == any crossover in terminal.crossovers { crossover.suits_terminal(from, interval) }
   claim if succeeds { terminal.turns_service(from, result, interval) }
 
-  usable = terminal.usable_crossovers(from, is_far_side_open: false)
+  // A terminal's only tunnel is the one that its trains come by.
+  usable =
+    terminal.usable_crossovers(from, is_open_before: from == :before, is_open_after: from == :after)
   busiest = usable.min_by(crossover => crossover.spacing())
     else fail LineProblem.cannot_turn(terminal.station)
   often_enough = usable.filter(crossover => crossover.spacing() <= interval)

@@ -2,15 +2,19 @@ fn stop_with(crossovers: [Crossover]) -> Stop { Stop { station: "A", crossovers:
 
 test "a crossover beyond the platform needs the tunnel that it lies in" {
   stop = stop_with([Crossover { turn: 240, side: :after }])
-  expect stop.usable_crossovers(:before, is_far_side_open: false) == []
-  expect stop.usable_crossovers(:before, is_far_side_open: true) == stop.crossovers
-  expect stop.usable_crossovers(:after, is_far_side_open: false) == stop.crossovers
+  expect stop.usable_crossovers(:before, is_open_before: true, is_open_after: false) == []
+  expect stop.usable_crossovers(:before, is_open_before: true, is_open_after: true)
+    == stop.crossovers
+  expect stop.usable_crossovers(:after, is_open_before: false, is_open_after: true)
+    == stop.crossovers
+  expect stop.usable_crossovers(:after, is_open_before: true, is_open_after: false) == []
 }
 
 test "a one-way crossover only takes trains from its side" {
   stop = stop_with([Crossover { turn: 240, from: :before }])
-  expect stop.usable_crossovers(:before, is_far_side_open: false) == stop.crossovers
-  expect stop.usable_crossovers(:after, is_far_side_open: true) == []
+  expect stop.usable_crossovers(:before, is_open_before: true, is_open_after: false)
+    == stop.crossovers
+  expect stop.usable_crossovers(:after, is_open_before: true, is_open_after: true) == []
 }
 
 test "normal service turns by the quickest crossover that can turn it often enough" {

@@ -1,6 +1,6 @@
 // Keeps a line running past a blockage of one track, with both directions sharing the other.
 import ./blockage { Blockage, Place }
-import ./network { Crossover, Line, Sharing, Side, Track, running_time, spare_trains }
+import ./network { Crossover, Line, Sharing, Track, running_time, spare_trains }
 import ./rules
 import ./single_track_rules as terms { Working }
 import ./trains { Service, Turn, interval_step }
@@ -100,9 +100,9 @@ fn through_service(line: Line, sharing: Sharing, clear: [Bool], stretch: Stretch
     result?.interval else sharing.longest_interval + 1,
   )
 
-  (firsts, lasts) = (terminal_turns(line, clear, :after), terminal_turns(line, clear, :before))
-  choices = one_track_choices(line, sharing, stretch, firsts, lasts)
-  choices.min_by(service => (service.interval, service.turning_time()))
+  firsts = trains.turns_at(line, clear, 0, :after)
+  lasts = trains.turns_at(line, clear, line.tunnels.size, :before)
+  trains.best_of(one_track_choices(line, sharing, stretch, firsts, lasts))
 }
 
 // Returns a service for each pair of ways to turn that gives one within the line's limit.
@@ -151,22 +151,6 @@ spec fn was_tried(
   working = Working { from: stretch.first, to: stretch.last, margin: sharing.margin, first, last }
   terms.fails_below(line, working, sharing.longest_interval + 1)
     or any service in found { terms.fails_below(line, working, service.interval) }
-}
-
-// The ways to reverse at the terminal that trains come to from this side.
-fn terminal_turns(line: Line, clear: [Bool], from: Side) -> List<Turn> {
-  proved require clear.size == line.tunnels.size
-  claim every turn: Turn {
-    result.has(turn)
-      == (turn.stop == (if from == :after { 0 } else { line.tunnels.size })
-        and rules.may_reverse(line, clear, turn, from))
-  }
-
-  stop = if from == :after { 0 } else { line.tunnels.size }
-  tunnel = if from == :after { 0 } else { stop - 1 }
-  line.stops[stop].usable_crossovers(from, is_far_side_open: false)
-    .filter(crossover => crossover.side is none or clear[tunnel])
-    .map(crossover => Turn { stop, crossover })
 }
 
 // Runs as often as the single track, these crossovers and the trains allow.

@@ -99,7 +99,7 @@ fn longest_service(line: Line, open: [Bool], start: Int, end: Int) -> Service? {
 }
 
 fn first_end(line: Line, open: [Bool], start: Int, end: Int) -> Int? {
-  proved require every tunnel in start..end { open.get(tunnel) == true }
+  proved require 0 <= start and end < line.stops.size
   claim if result is some(stop) {
     start <= stop < end and rules.can_reverse_at(line, open, stop, :after)
   }
@@ -116,7 +116,7 @@ fn first_end(line: Line, open: [Bool], start: Int, end: Int) -> Int? {
 }
 
 fn last_end(line: Line, open: [Bool], start: Int, end: Int) -> Int? {
-  proved require every tunnel in start..end { open.get(tunnel) == true }
+  proved require 0 <= start and end < line.stops.size
   claim if result is some(stop) {
     start < stop <= end and rules.can_reverse_at(line, open, stop, :before)
   }
@@ -132,22 +132,21 @@ fn last_end(line: Line, open: [Bool], start: Int, end: Int) -> Int? {
   none
 }
 
-// The ways to reverse at a stop, for trains that come by the open tunnel on this side of it.
-fn turns_at(line: Line, open: [Bool], stop: Int, from: Side) -> List<Turn> {
-  proved require open.get(if from == :before { stop - 1 } else { stop }) == true
+// The ways to reverse at a stop, for trains that come from this side. None lies in a closed tunnel.
+pub fn turns_at(line: Line, open: [Bool], stop: Int, from: Side) -> List<Turn> {
+  proved require 0 <= stop < line.stops.size
   claim every turn: Turn {
     result.has(turn) == (turn.stop == stop and rules.may_reverse(line, open, turn, from))
   }
 
   claim result.is_empty() != rules.can_reverse_at(line, open, stop, from)
 
-  far = if from == :before { stop } else { stop - 1 }
-  usable = line.stops[stop].usable_crossovers(from, is_far_side_open: open.get(far) == true)
+  (is_open_before, is_open_after) = (open.get(stop - 1) == true, open.get(stop) == true)
+  usable = line.stops[stop].usable_crossovers(from, is_open_before, is_open_after)
   usable.map(crossover => Turn { stop, crossover })
 }
 
 // Tries every pair of crossovers, since one that turns trains more often may keep each for longer.
-// Of those that run most often, it takes the quickest, which needs the fewest trains.
 fn best_service(line: Line, open: [Bool], first: Int, last: Int, available: Int) -> Service {
   proved require 0 <= first < last <= open.size and open.size == line.tunnels.size
   proved require open[first] and open[last - 1]
@@ -161,8 +160,7 @@ fn best_service(line: Line, open: [Bool], first: Int, last: Int, available: Int)
 
   (firsts, lasts) = (turns_at(line, open, first, :after), turns_at(line, open, last, :before))
   choices = two_track_choices(line, firsts, lasts, available)
-  best = choices.min_by(service => (service.interval, service.turning_time()))
-    else panic("each end has a crossover")
+  best = best_of(choices) else panic("each end has a crossover")
   prove every other in choices {
     best.interval == line.interval
       or rules.cannot_beat(line, other.first, other.last, best.interval)
@@ -217,7 +215,12 @@ fn two_track_choices(line: Line, firsts: [Turn], lasts: [Turn], available: Int) 
   found
 }
 
-pub fn Service.turning_time(self) -> Int { @first.crossover.turn + @last.crossover.turn }
+// Of the services that run most often, it takes the quickest, which needs the fewest trains.
+pub fn best_of(choices: [Service]) -> Service? {
+  choices.min_by(service => (service.interval, service.turning_time()))
+}
+
+fn Service.turning_time(self) -> Int { @first.crossover.turn + @last.crossover.turn }
 
 // No train can pass a blockage, so a piece of line has only its stations' spares and the trains
 // that are on it at the time. Those run one interval apart, so any part of their round trip is sure
