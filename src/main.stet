@@ -1,11 +1,10 @@
 // subway-playbook NETWORK FOLDER
 import cli
-import codec
 import error
 import io
-import sha256
 import system
 import ./display
+import ./edition
 import ./folder
 import ./network_file
 import ./playbook { Playbook }
@@ -31,8 +30,8 @@ fn main() -> u8 {
     return report(bad_network, "{options.network}:{mistake.row}: {mistake.message}")
   }
 
-  edition = edition_of(text, book)
-  folder.save(options.out.path(), book, edition) catch e {
+  book_edition = edition.of(text, book)
+  folder.save(options.out.path(), book, book_edition) catch e {
     return report(cannot_write, match e {
       folder.ForeignFile(file) =>
         "{options.out} wasn't replaced, as {file.name} in it isn't part of a playbook"
@@ -43,7 +42,7 @@ fn main() -> u8 {
 
   plans = book.plans.size.with_noun("plan", "plans")
   Console.print(
-    "Wrote {plans} for {book.entries.size.with_commas()} blockages to {options.out} (edition {edition})."
+    "Wrote {plans} for {book.entries.size.with_commas()} blockages to {options.out} (edition {book_edition})."
   )
   0
 }
@@ -58,12 +57,6 @@ fn playbook_for(network_text: Str) -> Playbook {
   }
 
   book
-}
-
-// The plans count too, since another version of this program may answer the same file differently.
-fn edition_of(network_text: Str, book: Playbook) -> Text {
-  numbers = book.entries.map(entry => entry.plan)
-  codec.hex(sha256.sha256("{network_text}{book.plans}{numbers}")).first_bytes(8)
 }
 
 fn report(exit_code: u8, message: Str) -> u8 {

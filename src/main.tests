@@ -46,12 +46,6 @@ test "it writes an index, and a page and messages for each plan" with scenarios 
   })
 }
 
-test "the edition changes with the network's file, and with the plans that are made from it" {
-  (book, other_book) = (Playbook(riverton()), Playbook(random_network(1)))
-  expect edition_of("a", book) != edition_of("b", book)
-  expect edition_of("a", book) != edition_of("a", other_book)
-}
-
 test "the example's index leads from every blockage to its answer" with scenarios {
   with_tool(() => {
     expect run_command("riverton out").exit_code == 0
