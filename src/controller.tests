@@ -138,7 +138,7 @@ fn link_to_follow(cell: Str, blocked_stations: [Text]) -> Link {
 // `track` is the platform's, or none for either of the stop's platforms.
 fn sends_trains_into(plan: LinePlan, stop: Int, track: Track?) -> Bool {
   if plan.one_track is some(single) and single.stretch.first < stop < single.stretch.last {
-    return track is none or track == single.open
+    return track is none or track == single.open_track
   }
 
   plan.services.any(service => service.first.stop <= stop <= service.last.stop)

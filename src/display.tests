@@ -70,7 +70,7 @@ test "a station with a closed platform says which to use, on a display of any si
     for number, line in subway.lines {
       single = each_plan.lines[number].one_track else continue
       inside = line.stops[single.stretch.first + 1..single.stretch.last]
-      open = "the platform for trains to {model_messages.terminal(line, single.open)}."
+      open = "the platform for trains to {model_messages.terminal(line, single.open_track)}."
       for notice in notices.for_plan(subway, each_plan) {
         if inside.all(stop => stop.station != notice.station) { continue }
         expect text_for(notice, size)

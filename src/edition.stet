@@ -44,9 +44,9 @@ fn route_text(route: Route) -> Text {
 }
 
 fn single_track_text(single: SingleTrack) -> Text {
-  SingleTrack { stretch, open, margin } = single
+  SingleTrack { stretch, open_track, margin } = single
   Stretch { first, last, first_crossing, last_crossing } = stretch
-  track: Str = if open == :to_first { "to_first" } else { "to_last" }
+  track: Str = if open_track == :to_first { "to_first" } else { "to_last" }
   "SingleTrack \{ stretch: Stretch \{ first: {first}, last: {last}, "
     + "first_crossing: Crossing {crossover_text(first_crossing.stop, first_crossing.crossover)}, "
     + "last_crossing: Crossing {crossover_text(last_crossing.stop, last_crossing.crossover)} }, "

@@ -105,7 +105,7 @@ pub fn sentences(subway: Network, plan: Plan, station: Str) -> List<Text> {
       news = "{line.name} line trains run {how_often}, on one track {between(line, from, to)}."
       if here is none { other_lines.push(news) } else { own_lines.push(news) }
       if here is some(stop) and numbers(from + 1, to).has(stop) {
-        platform = "the platform for trains to {terminal(line, single.open)}"
+        platform = "the platform for trains to {terminal(line, single.open_track)}"
         own_lines.push("{line.name} line trains in both directions use {platform}.")
       }
 

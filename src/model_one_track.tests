@@ -33,8 +33,8 @@ pub fn answer(line: Line, blockage: Blockage, usable: [Bool]) -> LinePlan? {
 
   service = model.best_of(choices)
   if service.interval > sharing.longest_interval { return none }
-  open = try Track.all.first_where(track => track != closed)
-  one_track = SingleTrack { stretch, open, margin: sharing.margin }
+  open_track = try Track.all.first_where(track => track != closed)
+  one_track = SingleTrack { stretch, open_track, margin: sharing.margin }
   LinePlan { services: [service], routes: [], one_track }
 }
 

@@ -25,7 +25,7 @@ pub fn summary(subway: Network, plan: Plan) -> Text {
     line = subway.lines[number]
     if plan.lines[number].one_track is some(single) {
       ends = between(line, single.stretch.first, single.stretch.last)
-      return "{line.name} line: one track {ends}, using the track to {terminal(line, single.open)}."
+      return "{line.name} line: one track {ends}, using the track to {terminal(line, single.open_track)}."
     }
 
     where_no_trains(line, plan.lines[number]).map(gaps => "{line.name} line: no trains {gaps}.")
@@ -90,7 +90,7 @@ fn one_track_rows(line: Line, single: SingleTrack) -> List<Text> {
   margin = clock(line.sharing?.margin else panic("the line can share a track"))
   [
     "One track | Open track | Margin (min:sec) | Change tracks at",
-    "{ends} | the track to {terminal(line, single.open)} | {margin} | {crossings.join("; ")}",
+    "{ends} | the track to {terminal(line, single.open_track)} | {margin} | {crossings.join("; ")}",
     "The two directions enter the single track in turn, half an interval apart. "
       + "A train that's early waits for its direction's next turn. "
       + "After a train leaves it, none may enter the other way for {margin}.",

@@ -69,7 +69,7 @@ pub fn LinePlan.is_normal(self, line: Line) -> Bool {
 // The platform that both directions use at this stop, or none if each has its own as usual.
 pub fn LinePlan.shared_platform(self, stop: Int) -> Track? {
   single = try @one_track
-  if single.stretch.first < stop < single.stretch.last { single.open } else { none }
+  if single.stretch.first < stop < single.stretch.last { single.open_track } else { none }
 }
 
 // The terminals whose platforms have to be clear for this plan to answer a blockage of this place.

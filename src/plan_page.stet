@@ -58,8 +58,8 @@ pub fn summary(subway: Network, plan: Plan) -> Text {
 
     if plan.lines[at].one_track is some(single) {
       stretch = notices.between(line, single.stretch.first, single.stretch.last)
-      open = layout.track_text(line, single.open)
-      sentences.push("{line.name} line: one track {stretch}, using {open}.")
+      track = layout.track_text(line, single.open_track)
+      sentences.push("{line.name} line: one track {stretch}, using {track}.")
     }
   }
 
@@ -99,7 +99,7 @@ fn one_track_part(line: Line, single: SingleTrack) -> Html {
   last = crossover_text(line, stretch.last_crossing.stop, stretch.last_crossing.crossover)
   margin = clock_text(single.margin)
   row: Html = """
-    <tr><td>{notices.between(line, stretch.first, stretch.last)}</td><td>{layout.track_text(line, single.open)}</td><td>{margin}</td><td>{first}<br>{last}</td></tr>
+    <tr><td>{notices.between(line, stretch.first, stretch.last)}</td><td>{layout.track_text(line, single.open_track)}</td><td>{margin}</td><td>{first}<br>{last}</td></tr>
 
     """
 

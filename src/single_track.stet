@@ -22,22 +22,22 @@ pub data Stretch { first: Int, last: Int, first_crossing: Crossing, last_crossin
 
 fn Stretch.time(self, line: Line) -> Int { running_time(line.tunnels[@first..@last]) }
 
-// Along the stretch, both directions use the `open` track.
-pub data SingleTrack { stretch: Stretch, open: Track, margin: Int }
+// Along the stretch, both directions use the open track.
+pub data SingleTrack { stretch: Stretch, open_track: Track, margin: Int }
 
 // Returns how trains pass a blockage on this line, or none if it has to close both tracks.
-pub fn past(line: Line, blocked: Blockage, clear: [Bool]) -> (SingleTrack, Service)? {
-  require clear.size == line.tunnels.size
+pub fn past(line: Line, blocked: Blockage, open: [Bool]) -> (SingleTrack, Service)? {
+  require open.size == line.tunnels.size
   claim match result {
-    some((single, service)) => terms.is_sound(line, blocked, clear, single, service)
-    none => terms.closes_both(line, blocked, clear)
+    some((single, service)) => terms.is_sound(line, blocked, open, single, service)
+    none => terms.closes_both(line, blocked, open)
   }
 
   if blocked.power == :off { return none }
   (closed, sharing) = (try blocked.only, try line.sharing)
   stretch = try shortest_stretch(line, blocked.place)
-  service = try through_service(line, sharing, clear, stretch)
-  (SingleTrack { stretch, open: closed.other(), margin: sharing.margin }, service)
+  service = try through_service(line, sharing, open, stretch)
+  (SingleTrack { stretch, open_track: closed.other(), margin: sharing.margin }, service)
 }
 
 // Of crossovers that give the same stretch, it takes the one that's listed first.
@@ -82,26 +82,26 @@ fn crossings(line: Line) -> List<Crossing> {
 }
 
 // Returns the best service from terminal to terminal, or none if none is within the line's limit.
-// `clear` says for each tunnel whether both its tracks are.
-fn through_service(line: Line, sharing: Sharing, clear: [Bool], stretch: Stretch) -> Service? {
+// `open` says for each tunnel whether both its tracks are.
+fn through_service(line: Line, sharing: Sharing, open: [Bool], stretch: Stretch) -> Service? {
   proved require 0 <= stretch.first < stretch.last <= line.tunnels.size
-  proved require clear.size == line.tunnels.size
+  proved require open.size == line.tunnels.size
   claim if result is some(service) {
-    terms.turn_at_terminals(line, clear, service.first, service.last)
+    terms.turn_at_terminals(line, open, service.first, service.last)
       and fits(line, sharing, stretch, service)
   }
 
   claim terms.none_below(
     line,
-    clear,
+    open,
     stretch.first,
     stretch.last,
     sharing.margin,
     result?.interval else sharing.longest_interval + 1,
   )
 
-  firsts = trains.turns_at(line, clear, 0, :after)
-  lasts = trains.turns_at(line, clear, line.tunnels.size, :before)
+  firsts = trains.turns_at(line, open, 0, :after)
+  lasts = trains.turns_at(line, open, line.tunnels.size, :before)
   trains.best_of(one_track_choices(line, sharing, stretch, firsts, lasts))
 }
 

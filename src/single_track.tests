@@ -65,8 +65,8 @@ test "of crossovers that give the same stretch, the first listed is used" {
 fn service_for(text: Str, place: Place) -> Service? {
   subway = network_file.read(text).subway
   line = subway.lines[0]
-  clear = Blockage { line: 0, place, power: :on }.open_tunnels(subway, 0)
-  through_service(line, try line.sharing, clear, try shortest_stretch(line, place))
+  open = Blockage { line: 0, place, power: :on }.open_tunnels(subway, 0)
+  through_service(line, try line.sharing, open, try shortest_stretch(line, place))
 }
 
 fn planned(text: Str, place: Place) -> Text {

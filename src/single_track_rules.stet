@@ -55,11 +55,11 @@ pub spec fn trains_left(line: Line, from: Int, to: Int) -> Int {
 // A service from terminal to terminal, before it has an interval.
 pub spec data Working { from: Int, to: Int, margin: Int, first: Turn, last: Turn }
 
-pub spec fn turn_at_terminals(line: Line, clear: [Bool], first: Turn, last: Turn) -> Bool {
+pub spec fn turn_at_terminals(line: Line, open: [Bool], first: Turn, last: Turn) -> Bool {
   first.stop == 0
     and last.stop == line.tunnels.size
-    and rules.may_reverse(line, clear, first, :after)
-    and rules.may_reverse(line, clear, last, :before)
+    and rules.may_reverse(line, open, first, :after)
+    and rules.may_reverse(line, open, last, :before)
 }
 
 // It's no shorter than normal, than the terminals can turn, or than the single track can take.
@@ -111,7 +111,7 @@ pub spec fn fails_below(line: Line, working: Working, bound: Int) -> Bool {
 // No pair of the terminals' crossovers gives an interval below this bound.
 pub spec fn none_below(
   line: Line,
-  clear: [Bool],
+  open: [Bool],
   from: Int,
   to: Int,
   margin: Int,
@@ -119,7 +119,7 @@ pub spec fn none_below(
 ) -> Bool {
   every first: Turn {
     every last: Turn {
-      if turn_at_terminals(line, clear, first, last) {
+      if turn_at_terminals(line, open, first, last) {
         fails_below(line, Working { from, to, margin, first, last }, bound)
       }
     }
@@ -135,11 +135,11 @@ pub spec fn is_timetabled(line: Line, from: Int, to: Int, margin: Int, service: 
     and not can_keep(line, working, service.interval, service.trains - 1)
 }
 
-// `clear` says for each tunnel whether both its tracks are.
+// `open` says for each tunnel whether both its tracks are.
 pub spec fn is_sound(
   line: Line,
   blocked: Blockage,
-  clear: [Bool],
+  open: [Bool],
   single: SingleTrack,
   service: Service,
 ) -> Bool {
@@ -147,23 +147,23 @@ pub spec fn is_sound(
   (from, to) = (single.stretch.first, single.stretch.last)
   blocked.power == :on
     and blocked.only is not none
-    and blocked.only != single.open
+    and blocked.only != single.open_track
     and single.margin == sharing.margin
     and is_shortest(line, blocked.place, single.stretch)
-    and turn_at_terminals(line, clear, service.first, service.last)
+    and turn_at_terminals(line, open, service.first, service.last)
     and is_timetabled(line, from, to, sharing.margin, service)
     and service.interval <= sharing.longest_interval
-    and none_below(line, clear, from, to, sharing.margin, service.interval)
+    and none_below(line, open, from, to, sharing.margin, service.interval)
 }
 
 // Trains can't share a track past this blockage within the line's limit.
-pub spec fn closes_both(line: Line, blocked: Blockage, clear: [Bool]) -> Bool {
+pub spec fn closes_both(line: Line, blocked: Blockage, open: [Bool]) -> Bool {
   sharing = line.sharing else return true
   blocked.only is none or blocked.power == :off or every stretch: Stretch {
     if is_shortest(line, blocked.place, stretch) {
       none_below(
         line,
-        clear,
+        open,
         stretch.first,
         stretch.last,
         sharing.margin,

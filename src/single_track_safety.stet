@@ -29,7 +29,7 @@ spec fn is_blocked(blocked: Blockage, at: Int, track: Track) -> Bool {
 // A train keeps to its own track, except between the two crossovers.
 spec fn track_taken(single: SingleTrack, own: Track, at: Int) -> Track {
   (from, to) = (position(single.stretch.first_crossing), position(single.stretch.last_crossing))
-  if from < at < to { single.open } else { own }
+  if from < at < to { single.open_track } else { own }
 }
 
 spec fn place_of(turn: Turn) -> Int {
