@@ -3,7 +3,7 @@
 import csv
 import server/scenarios { read_file }
 import ./blockage { Blockage, Place, Power }
-import ./model
+import ./model { services_of }
 import ./model_messages { between, terminal }
 import ./model_pages { as_read, rows_as_read }
 import ./network { Line, Network, Track }
@@ -53,7 +53,7 @@ pub fn look_up_every_blockage(subway: Network, folder: Str) {
 // The terminals at which a stretch ends, if its plan works on one track.
 fn terminals_at_risk(line: Line, place: Place, plan: LinePlan) -> List<Text> {
   var names = List<Text>()
-  if plan.one_track is not none and place is :between(first, last) {
+  if plan is :one_track(_) and place is :between(first, last) {
     if first == 0 { names.push(terminal(line, :to_first)) }
     if last == line.stops.size - 1 { names.push(terminal(line, :to_last)) }
   }
@@ -137,11 +137,11 @@ fn link_to_follow(cell: Str, blocked_stations: [Text]) -> Link {
 
 // `track` is the platform's, or none for either of the stop's platforms.
 fn sends_trains_into(plan: LinePlan, stop: Int, track: Track?) -> Bool {
-  if plan.one_track is some(single) and single.stretch.first < stop < single.stretch.last {
+  if plan is :one_track(single) and single.stretch.first < stop < single.stretch.last {
     return track is none or track == single.open_track
   }
 
-  plan.services.any(service => service.first.stop <= stop <= service.last.stop)
+  services_of(plan).any(service => service.first.stop <= stop <= service.last.stop)
 }
 
 // Returns the HTML that the first line's index has in this row and column.

@@ -13,9 +13,9 @@ pub fn least_size(book: Playbook) -> Int {
   var least = network.min_display
   for plan in book.plans {
     for number, line in book.subway.lines {
-      if plan.lines[number].one_track is none { continue }
+      :one_track(single) = plan.lines[number] else continue
       for stop in 0..line.stops.size {
-        for sentence in notices.platform_to_use(line, plan.lines[number], stop) {
+        for sentence in notices.platform_to_use(line, single, stop) {
           least = max(least, width(notices.opening(:train) + sentence.text))
         }
       }

@@ -68,7 +68,7 @@ test "a station with a closed platform says which to use, on a display of any si
   size: DisplaySize = 120 + Int(seed) % 100
   for each_plan in Playbook(subway).plans {
     for number, line in subway.lines {
-      single = each_plan.lines[number].one_track else continue
+      :one_track(single) = each_plan.lines[number] else continue
       inside = line.stops[single.stretch.first + 1..single.stretch.last]
       open = "the platform for trains to {model_messages.terminal(line, single.open_track)}."
       for notice in notices.for_plan(subway, each_plan) {

@@ -7,7 +7,7 @@ import codec
 import sha256
 import ./buses { Route }
 import ./network { Crossover, Side }
-import ./plan { LinePlan }
+import ./plan { LinePlan, TwoTracks }
 import ./playbook { Playbook }
 import ./single_track { SingleTrack, Stretch }
 import ./trains { Service }
@@ -25,9 +25,15 @@ pub fn of(network_text: Str, book: Playbook) -> Text {
 }
 
 fn line_text(plan: LinePlan) -> Text {
-  services = plan.services.map(service => service_text(service)).join(", ")
-  routes = plan.routes.map(route => route_text(route)).join(", ")
-  one_track = plan.one_track.map(single => "some({single_track_text(single)})") else "none"
+  (services, routes, one_track): (Text, Text, Text) = match plan {
+    :two_tracks(TwoTracks { services, routes }) => (
+      services.map(service => service_text(service)).join(", "),
+      routes.map(route => route_text(route)).join(", "),
+      "none",
+    )
+    :one_track(single) => (service_text(single.service), "", "some({single_track_text(single)})")
+  }
+
   "LinePlan \{ services: [{services}], routes: [{routes}], one_track: {one_track} }"
 }
 
@@ -44,7 +50,7 @@ fn route_text(route: Route) -> Text {
 }
 
 fn single_track_text(single: SingleTrack) -> Text {
-  SingleTrack { stretch, open_track, margin } = single
+  SingleTrack { service: _, stretch, open_track, margin } = single
   Stretch { first, last, first_crossing, last_crossing } = stretch
   track: Str = if open_track == :to_first { "to_first" } else { "to_last" }
   "SingleTrack \{ stretch: Stretch \{ first: {first}, last: {last}, "

@@ -4,10 +4,22 @@ import ./blockage { Blockage }
 import ./buses { Route }
 import ./model_one_track
 import ./network { Crossover, Line, Network, Side }
-import ./plan { LinePlan, Plan }
+import ./plan { LinePlan, Plan, TwoTracks }
 import ./playbook { Playbook }
 import ./samples { numbers, random_network }
 import ./trains { Service, Turn }
+
+// These let a check treat both kinds of line plan alike.
+pub fn services_of(plan: LinePlan) -> List<Service> {
+  match plan {
+    :two_tracks(running) => running.services
+    :one_track(single) => [single.service]
+  }
+}
+
+pub fn routes_of(plan: LinePlan) -> List<Route> {
+  if plan is :two_tracks(running) { running.routes } else { [] }
+}
 
 pub fn blocked_tunnels(subway: Network, blockage: Blockage) -> List<Int> {
   numbers(0, subway.lines[blockage.line].tunnels.size).filter(at => match blockage.place {
@@ -141,15 +153,16 @@ pub fn answer(subway: Network, blockage: Blockage) -> Plan {
 
     services = pieces(line, usable).map(((from, to)) => service_on(line, usable, from, to))
     bridged = stretches(line, tunnel => has_buses(line, services, tunnel))
-    lines.push(LinePlan { services, routes: bridged.map(((first, last)) => Route { first, last }) })
+    routes = bridged.map(((first, last)) => Route { first, last })
+    lines.push(:two_tracks(TwoTracks { services, routes }))
   }
 
   Plan { lines }
 }
 
 fn check_fleet(line: Line, plan: LinePlan) {
-  expect plan.services.sum(service => service.trains) <= line.trains
-  for service in plan.services {
+  expect services_of(plan).sum(service => service.trains) <= line.trains
+  for service in services_of(plan) {
     expect service.trains <= trains_for(line, service.first.stop, service.last.stop)
   }
 }
@@ -157,10 +170,9 @@ fn check_fleet(line: Line, plan: LinePlan) {
 // A passenger can get from any station that has a bus stop to any other, and no bus only follows
 // a train.
 fn check_buses(line: Line, plan: LinePlan) {
-  by_train = plan.services.map(service => numbers(service.first.stop, service.last.stop + 1))
-  by_bus = plan.routes.map(
-    route => numbers(route.first, route.last + 1).filter(at => line.stops[at].has_bus_stop)
-  )
+  by_train = services_of(plan).map(service => numbers(service.first.stop, service.last.stop + 1))
+  by_bus = routes_of(plan)
+    .map(route => numbers(route.first, route.last + 1).filter(at => line.stops[at].has_bus_stop))
   for calls in by_bus {
     expect calls.size >= 2
     for at in 1..calls.size {
@@ -223,20 +235,22 @@ test "the made-up networks have the plans that are easiest to get wrong" {
 
 fn oddities(line: Line, plan: LinePlan) -> List<Text> {
   var found = List<Text>()
-  if plan.services.size >= 3 { found.push("three services") }
-  if plan.routes.size >= 2 { found.push("two bus routes") }
-  if plan.routes.is_empty() and plan.services.size >= 2 { found.push("a gap with no buses") }
-  if plan.routes.any(
-    route => line.stops[route.first..route.last].any(stop => not stop.has_bus_stop)
-  ) {
+  if services_of(plan).size >= 3 { found.push("three services") }
+  if routes_of(plan).size >= 2 { found.push("two bus routes") }
+  if routes_of(plan).is_empty() and services_of(plan).size >= 2 {
+    found.push("a gap with no buses")
+  }
+
+  if routes_of(plan)
+      .any(route => line.stops[route.first..route.last].any(stop => not stop.has_bus_stop)) {
     found.push("a bus that skips a station")
   }
 
-  if plan.one_track is some(single) {
-    found.extend(model_one_track.oddities(line, single, plan.services[0]))
+  if plan is :one_track(single) {
+    found.extend(model_one_track.oddities(line, single, single.service))
   }
 
-  for service in plan.services {
+  for service in services_of(plan) {
     (first, last) = (service.first, service.last)
     if first.stop > 0 and last.stop < line.tunnels.size {
       found.push("a piece that's cut off at both ends")

@@ -1,6 +1,6 @@
 // A slow model of what passengers are told. It works out one station at a time, from the plan's
 // services and routes, and calls none of the code that writes the messages.
-import ./model { stretches }
+import ./model { routes_of, services_of, stretches }
 import ./network { Line, Network, Track }
 import ./plan { LinePlan, Plan, Status }
 import ./samples { numbers }
@@ -29,7 +29,7 @@ pub fn terminal(line: Line, track: Track) -> Text {
 // Says where the line has no trains, or returns none if they run all along it.
 pub fn where_no_trains(line: Line, plan: LinePlan) -> Text? {
   gaps = stretches(line, tunnel => {
-    plan.services.all(service => not numbers(service.first.stop, service.last.stop).has(tunnel))
+    services_of(plan).all(service => not numbers(service.first.stop, service.last.stop).has(tunnel))
   })
 
   if gaps.is_empty() { return none }
@@ -37,8 +37,11 @@ pub fn where_no_trains(line: Line, plan: LinePlan) -> Text? {
 }
 
 fn stop_status(line: Line, plan: LinePlan, stop: Int) -> Status {
-  if plan.services.any(service => service.first.stop <= stop <= service.last.stop) { return :train }
-  is_passed = plan.routes.any(route => route.first <= stop <= route.last)
+  if services_of(plan).any(service => service.first.stop <= stop <= service.last.stop) {
+    return :train
+  }
+
+  is_passed = routes_of(plan).any(route => route.first <= stop <= route.last)
   if is_passed and line.stops[stop].has_bus_stop { :bus } else { :closed }
 }
 
@@ -99,9 +102,9 @@ pub fn sentences(subway: Network, plan: Plan, station: Str) -> List<Text> {
   for number, line in subway.lines {
     line_plan = plan.lines[number]
     here = line.stops.find_where(stop => stop.station == station)
-    if line_plan.one_track is some(single) {
+    if line_plan is :one_track(single) {
       (from, to) = (single.stretch.first, single.stretch.last)
-      how_often = about_every(line_plan.services[0].interval)
+      how_often = about_every(single.service.interval)
       news = "{line.name} line trains run {how_often}, on one track {between(line, from, to)}."
       if here is none { other_lines.push(news) } else { own_lines.push(news) }
       if here is some(stop) and numbers(from + 1, to).has(stop) {
@@ -131,7 +134,7 @@ pub fn sentences(subway: Network, plan: Plan, station: Str) -> List<Text> {
 }
 
 fn ways_on(line: Line, plan: LinePlan, stop: Int) -> List<Text> {
-  for service in plan.services {
+  for service in services_of(plan) {
     if service.first.stop <= stop <= service.last.stop {
       ends = between(line, service.first.stop, service.last.stop)
       return ["{line.name} line trains from here only run {ends}, {about_every(service.interval)}."]
@@ -154,7 +157,7 @@ fn ways_on(line: Line, plan: LinePlan, stop: Int) -> List<Text> {
 }
 
 fn bus_sentences(line: Line, plan: LinePlan, interval: Int) -> List<Text> {
-  plan.routes.map(route => {
+  routes_of(plan).map(route => {
     passed = numbers(route.first + 1, route.last).map(at => line.stops[at])
     skipped = passed.filter(stop => not stop.has_bus_stop).map(stop => stop.station)
     but: Text = if skipped.is_empty() { "" } else { ", but don't stop at {skipped.join(" or ")}" }

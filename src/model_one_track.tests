@@ -34,8 +34,7 @@ pub fn answer(line: Line, blockage: Blockage, usable: [Bool]) -> LinePlan? {
   service = model.best_of(choices)
   if service.interval > sharing.longest_interval { return none }
   open_track = try Track.all.first_where(track => track != closed)
-  one_track = SingleTrack { stretch, open_track, margin: sharing.margin }
-  LinePlan { services: [service], routes: [], one_track }
+  :one_track(SingleTrack { service, stretch, open_track, margin: sharing.margin })
 }
 
 fn time(line: Line, from: Int, to: Int) -> Int {

@@ -1,6 +1,7 @@
 // A slow model of what a controller reads on a plan's page, a row at a time, with | between a
 // table's cells. It calls none of the code that writes the pages.
 import html
+import ./model { routes_of, services_of }
 import ./model_messages { between, terminal, where_no_trains }
 import ./network { Buses, Crossover, Line, Network }
 import ./plan { LinePlan, Plan, Status }
@@ -23,7 +24,7 @@ pub fn rows_as_read(page: Str) -> List<Text> {
 pub fn summary(subway: Network, plan: Plan) -> Text {
   sentences = numbers(0, subway.lines.size).filter_map(number => {
     line = subway.lines[number]
-    if plan.lines[number].one_track is some(single) {
+    if plan.lines[number] is :one_track(single) {
       ends = between(line, single.stretch.first, single.stretch.last)
       return "{line.name} line: one track {ends}, using the track to {terminal(line, single.open_track)}."
     }
@@ -39,7 +40,7 @@ pub fn service_rows(subway: Network, plan: Plan) -> List<Text> {
   var rows = List<Text>(), normal = List<Text>()
   for number, line in subway.lines {
     line_plan = plan.lines[number]
-    if line_plan.one_track is some(single) {
+    if line_plan is :one_track(single) {
       rows.push("{line.name} line")
       rows.extend(train_rows(line, line_plan) + one_track_rows(line, single))
       continue
@@ -62,12 +63,16 @@ pub fn service_rows(subway: Network, plan: Plan) -> List<Text> {
 }
 
 fn train_rows(line: Line, plan: LinePlan) -> List<Text> {
-  if plan.services.is_empty() { return ["No trains can run."] }
+  if services_of(plan).is_empty() { return ["No trains can run."] }
   var rows: List<Text> = ["Trains run | Every (min:sec) | Trains | Reverse at"], total = 0
-  for service in plan.services {
+  for service in services_of(plan) {
     (first, last) = (service.first, service.last)
-    inside = plan.one_track.map(single => numbers(single.stretch.first + 1, single.stretch.last))
-    outside = numbers(first.stop, last.stop + 1).filter(at => inside?.has(at) != true)
+    inside: List<Int> = match plan {
+      :two_tracks(_) => []
+      :one_track(single) => numbers(single.stretch.first + 1, single.stretch.last)
+    }
+
+    outside = numbers(first.stop, last.stop + 1).filter(at => not inside.has(at))
     stops = outside.map(at => line.stops[at])
     spares = stops.filter(stop => stop.spares != 0).map(stop => "{stop.spares} at {stop.station}")
     note: Text = if spares.is_empty() { "" } else { " (spares: {spares.join(", ")})" }
@@ -115,12 +120,12 @@ fn crossover_words(line: Line, stop: Int, crossover: Crossover) -> Text {
 }
 
 fn bus_rows(line: Line, plan: LinePlan, buses: Buses) -> List<Text> {
-  if plan.routes.is_empty() {
+  if routes_of(plan).is_empty() {
     return ["No buses can run, as there's no bus stop on one side of the gap."]
   }
 
   var rows: List<Text> = ["Buses run | Every (min:sec) | Buses | Calling at"]
-  for route in plan.routes {
+  for route in routes_of(plan) {
     one_way = numbers(route.first, route.last).sum(at => Int(line.tunnels[at].bus))
 
     // Another bus is needed for each departure until the first is ready to leave again.

@@ -1,8 +1,9 @@
 // Each station's status under a plan, and the message for its passengers.
 import ./buses { Route }
 import ./network { Line, Network }
-import ./plan { LinePlan, Plan, Status }
+import ./plan { LinePlan, Plan, Status, TwoTracks }
 import ./rules
+import ./single_track { SingleTrack }
 
 // A display drops sentences in this order.
 pub type Priority =
@@ -111,22 +112,19 @@ fn line_stations_with(line: Line, plan: LinePlan, status: Status) -> Set<Text> {
 fn advice_by_station(subway: Network, plan: Plan) -> Map<Text, List<Sentence>> {
   var advice = Map<Text, List<Sentence>>()
   for number, line in subway.lines {
-    line_plan = plan.lines[number]
-    news = line_news(line, line_plan) + bus_news(line, line_plan, subway.buses.interval)
-    for at, stop in line.stops {
-      advice.get_or_insert(stop.station, []).append(
-        if line_plan.one_track is none {
-          news_from_here(line, line_plan, at) + news
-        } else {
-          news + platform_to_use(line, line_plan, at)
-        }
-      )
+    by_stop = match plan.lines[number] {
+      :two_tracks(running) => two_track_advice(line, running, subway.buses.interval)
+      :one_track(single) => one_track_advice(line, single)
+    }
+
+    for stop, sentences in take by_stop {
+      advice.get_or_insert(line.station(stop), []).append(sentences)
     }
   }
 
   for number, line in subway.lines {
     if plan.lines[number].is_normal(line) { continue }
-    news = line_news(line, plan.lines[number]).map(own => Sentence { ..own, priority: :background })
+    news = news_for_other_lines(line, plan.lines[number])
     own_stations = Set.of(line.stops.map(stop => stop.station))
     for station in advice.keys() {
       if not own_stations.has(station) { advice.get_or_insert(station, []).extend(news) }
@@ -136,8 +134,28 @@ fn advice_by_station(subway: Network, plan: Plan) -> Map<Text, List<Sentence>> {
   advice
 }
 
+// What each of the line's own stops hears of it, in order along the line.
+fn two_track_advice(line: Line, plan: TwoTracks, bus_interval: Int) -> List<List<Sentence>> {
+  news = gap_news(line, plan) + bus_news(line, plan, bus_interval)
+  List.filled_by(line.stops.size, stop => news_from_here(line, plan, stop) + news)
+}
+
+fn one_track_advice(line: Line, single: SingleTrack) -> List<List<Sentence>> {
+  news: List<Sentence> = [
+    Sentence { text: one_track_news(line, single), priority: :reduced_service },
+  ]
+  List.filled_by(line.stops.size, stop => news + platform_to_use(line, single, stop))
+}
+
+fn news_for_other_lines(line: Line, plan: LinePlan) -> List<Sentence> {
+  match plan {
+    :two_tracks(running) => gap_news(line, running)
+    :one_track(single) => [Sentence { text: one_track_news(line, single) }]
+  }
+}
+
 // What this line offers at one of its stops.
-fn news_from_here(line: Line, plan: LinePlan, stop: Int) -> List<Sentence> {
+fn news_from_here(line: Line, plan: TwoTracks, stop: Int) -> List<Sentence> {
   if plan.is_normal(line) {
     return [Sentence { text: " The {line.name} line is running normally." }]
   }
@@ -158,23 +176,23 @@ fn news_from_here(line: Line, plan: LinePlan, stop: Int) -> List<Sentence> {
 }
 
 // Which platform to use, at a stop where the other is closed.
-pub fn platform_to_use(line: Line, plan: LinePlan, stop: Int) -> List<Sentence> {
-  track = plan.shared_platform(stop) else return []
+pub fn platform_to_use(line: Line, single: SingleTrack, stop: Int) -> List<Sentence> {
+  track = single.shared_platform(stop) else return []
   platform = "the platform for trains to {line.destination(track)}"
   text = " {line.name} line trains in both directions use {platform}."
   [Sentence { text, priority: :platform }]
 }
 
-fn nearest_news(line: Line, plan: LinePlan, stop: Int) -> List<Sentence> {
+fn nearest_news(line: Line, plan: TwoTracks, stop: Int) -> List<Sentence> {
   nearest = [served_before(line, plan, stop), served_after(line, plan, stop)]
   names = nearest.filter_map(found => found).map(at => line.station(at))
   if names.is_empty() { [] } else { [Sentence { text: " Use {names.join(" or ")} instead." }] }
 }
 
 // The nearest earlier stop where the line's trains or buses call.
-fn served_before(line: Line, plan: LinePlan, stop: Int) -> Int? {
+fn served_before(line: Line, plan: TwoTracks, stop: Int) -> Int? {
   claim if result is some(at) {
-    0 <= at < stop and rules.stop_status(line, plan, at) != :closed
+    0 <= at < stop and rules.two_track_status(line, plan, at) != :closed
   }
 
   claim rules.are_all_closed(line, plan, (result else -1) + 1, stop)
@@ -186,9 +204,9 @@ fn served_before(line: Line, plan: LinePlan, stop: Int) -> Int? {
   none
 }
 
-fn served_after(line: Line, plan: LinePlan, stop: Int) -> Int? {
+fn served_after(line: Line, plan: TwoTracks, stop: Int) -> Int? {
   claim if result is some(at) {
-    stop < at < line.stops.size and rules.stop_status(line, plan, at) != :closed
+    stop < at < line.stops.size and rules.two_track_status(line, plan, at) != :closed
   }
 
   claim rules.are_all_closed(line, plan, stop + 1, result else line.stops.size)
@@ -200,16 +218,12 @@ fn served_after(line: Line, plan: LinePlan, stop: Int) -> Int? {
   none
 }
 
-// What every station in the network hears of this line.
-fn line_news(line: Line, plan: LinePlan) -> List<Sentence> {
-  single = plan.one_track else return gap_news(line, plan)
+fn one_track_news(line: Line, single: SingleTrack) -> Text {
   stretch = between(line, single.stretch.first, single.stretch.last)
-  interval = how_often(plan.services[0].interval)
-  text = " {line.name} line trains run {interval}, on one track {stretch}."
-  [Sentence { text, priority: :reduced_service }]
+  " {line.name} line trains run {how_often(single.service.interval)}, on one track {stretch}."
 }
 
-fn gap_news(line: Line, plan: LinePlan) -> List<Sentence> {
+fn gap_news(line: Line, plan: TwoTracks) -> List<Sentence> {
   gaps = plan.gaps(line).map(((from, to)) => between(line, from, to))
   if gaps.is_empty() {
     []
@@ -218,7 +232,7 @@ fn gap_news(line: Line, plan: LinePlan) -> List<Sentence> {
   }
 }
 
-fn bus_news(line: Line, plan: LinePlan, interval: Int) -> List<Sentence> {
+fn bus_news(line: Line, plan: TwoTracks, interval: Int) -> List<Sentence> {
   plan.routes.map(route => Sentence { text: route_news(line, route, interval) })
 }
 

@@ -5,9 +5,9 @@ import ./blockage { Blockage }
 import ./buses { Route }
 import ./display
 import ./layout { Frame, grid }
-import ./network { Buses, Crossover, DisplaySize, Line, Network, clock_text }
+import ./network { Buses, Crossover, DisplaySize, Line, Network, Stop, clock_text }
 import ./notices { Notice }
-import ./plan { LinePlan, Plan, Status }
+import ./plan { LinePlan, Plan, Status, TwoTracks }
 import ./rules
 import ./single_track { SingleTrack }
 import ./trains { Service, Turn }
@@ -51,46 +51,69 @@ pub fn page(
 pub fn summary(subway: Network, plan: Plan) -> Text {
   var sentences = List<Text>()
   for at, line in subway.lines {
-    gaps = plan.lines[at].gaps(line).map(((from, to)) => notices.between(line, from, to))
-    if not gaps.is_empty() {
-      sentences.push("{line.name} line: no trains {gaps.join(" or ")}.")
-    }
-
-    if plan.lines[at].one_track is some(single) {
-      stretch = notices.between(line, single.stretch.first, single.stretch.last)
-      track = layout.track_text(line, single.open_track)
-      sentences.push("{line.name} line: one track {stretch}, using {track}.")
-    }
+    if not plan.lines[at].is_normal(line) { sentences.push(line_summary(line, plan.lines[at])) }
   }
 
   sentences.join(" ")
 }
 
+fn line_summary(line: Line, plan: LinePlan) -> Text {
+  match plan {
+    :two_tracks(running) => {
+      gaps = running.gaps(line).map(((from, to)) => notices.between(line, from, to))
+      "{line.name} line: no trains {gaps.join(" or ")}."
+    }
+    :one_track(single) => {
+      stretch = notices.between(line, single.stretch.first, single.stretch.last)
+      "{line.name} line: one track {stretch}, using {layout.track_text(line, single.open_track)}."
+    }
+  }
+}
+
 fn line_section(line: Line, plan: LinePlan, buses: Buses) -> Html {
-  train_table = grid(
-    ["Trains run", "Every (min:sec)", "Trains", "Reverse at"],
-    plan.services.map(service => service_row(line, plan, service)),
+  (trains, rest) = match plan {
+    :two_tracks(running) => (two_track_trains(line, running), bus_part(line, running.routes, buses))
+    :one_track(single) => (one_track_trains(line, single), one_track_part(line, single))
+  }
+
+  "<h2>{line.name} line</h2>\n{trains}{rest}"
+}
+
+// A service on two tracks counts on the spares at every stop that it calls at.
+fn two_track_trains(line: Line, plan: TwoTracks) -> Html {
+  if plan.services.is_empty() { return "<p>No trains can run.</p>\n" }
+  rows = plan.services.map(service => {
+    service_row(line, service, spares_at(line.stops[service.first.stop..=service.last.stop]))
+  })
+
+  train_table(line, rows, plan.trains_needed())
+}
+
+// A service on one track only counts on the spares that are outside the stretch.
+fn one_track_trains(line: Line, single: SingleTrack) -> Html {
+  stretch = single.stretch
+  spares = spares_at(line.stops[..=stretch.first]) + spares_at(line.stops[stretch.last..])
+  train_table(line, [service_row(line, single.service, spares)], single.service.trains)
+}
+
+fn spares_at(stops: [Stop]) -> List<Text> {
+  stops.filter_map(stop => if stop.spares > 0 { "{stop.spares} at {stop.station}" } else { none })
+}
+
+fn train_table(line: Line, rows: [Html], trains: Int) -> Html {
+  services = grid(["Trains run", "Every (min:sec)", "Trains", "Reverse at"], rows)
+  "{services}<p>This takes {trains} of the line's {line.trains} trains. Hold the others.</p>\n"
+}
+
+fn bus_part(line: Line, routes: [Route], buses: Buses) -> Html {
+  if routes.is_empty() {
+    return "<p>No buses can run, as there's no bus stop on one side of the gap.</p>\n"
+  }
+
+  grid(
+    ["Buses run", "Every (min:sec)", "Buses", "Calling at"],
+    routes.map(route => route_row(line, route, buses)),
   )
-  train_part: Html = if plan.services.is_empty() {
-    "<p>No trains can run.</p>\n"
-  } else {
-    "{train_table}<p>This takes {plan.trains_needed()} of the line's {line.trains} trains. Hold the others.</p>\n"
-  }
-
-  if plan.one_track is some(single) {
-    return "<h2>{line.name} line</h2>\n{train_part}{one_track_part(line, single)}"
-  }
-
-  bus_part: Html = if plan.routes.is_empty() {
-    "<p>No buses can run, as there's no bus stop on one side of the gap.</p>\n"
-  } else {
-    grid(
-      ["Buses run", "Every (min:sec)", "Buses", "Calling at"],
-      plan.routes.map(route => route_row(line, route, buses)),
-    )
-  }
-
-  "<h2>{line.name} line</h2>\n{train_part}{bus_part}"
 }
 
 fn one_track_part(line: Line, single: SingleTrack) -> Html {
@@ -110,16 +133,9 @@ fn one_track_part(line: Line, single: SingleTrack) -> Html {
     """
 }
 
-fn service_row(line: Line, plan: LinePlan, service: Service) -> Html {
+fn service_row(line: Line, service: Service, spares: [Text]) -> Html {
   (first, last) = (service.first, service.last)
-  var spares = List<Text>(), count = "{service.trains}"
-  for at in first.stop..last.stop + 1 {
-    stop = line.stops[at]
-    if stop.spares > 0 and plan.shared_platform(at) is none {
-      spares.push("{stop.spares} at {stop.station}")
-    }
-  }
-
+  var count = "{service.trains}"
   if not spares.is_empty() { count.add(" (spares: {spares.join(", ")})") }
 
   """

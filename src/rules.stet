@@ -3,7 +3,7 @@
 import ./blockage { Blockage, Place }
 import ./buses { Route }
 import ./network { Crossover, Line, Network, Side }
-import ./plan { LinePlan, Plan, Status }
+import ./plan { LinePlan, Plan, Status, TwoTracks }
 import ./single_track_rules
 import ./trains { Service, Turn }
 
@@ -228,17 +228,14 @@ pub spec fn is_sound_line_plan(
 ) -> Bool {
   line = subway.lines.get(number) else return false
   open = usable_track(subway, blockage, number)
-  if plan.one_track is some(single) {
-    return number == blockage.line
-      and plan.routes.size == 0
-      and plan.services.size == 1
-      and single_track_rules.is_sound(line, blockage, open, single, plan.services[0])
+  match plan {
+    :two_tracks(running) => are_sound_services(line, open, running.services)
+      and are_full_services(line, open, running.services)
+      and bridges_every_gap(line, running.services, running.routes)
+      and (number != blockage.line or single_track_rules.closes_both(line, blockage, open))
+    :one_track(single) =>
+      number == blockage.line and single_track_rules.is_sound(line, blockage, open, single)
   }
-
-  are_sound_services(line, open, plan.services)
-    and are_full_services(line, open, plan.services)
-    and bridges_every_gap(line, plan.services, plan.routes)
-    and (number != blockage.line or single_track_rules.closes_both(line, blockage, open))
 }
 
 pub spec fn is_sound_plan(subway: Network, blockage: Blockage, plan: Plan) -> Bool {
@@ -262,14 +259,25 @@ pub spec fn are_the_gaps(services: [Service], gaps: [(Int, Int)], count: Int) ->
 }
 
 pub spec fn stop_status(line: Line, plan: LinePlan, stop: Int) -> Status {
+  match plan {
+    :two_tracks(running) => two_track_status(line, running, stop)
+    :one_track(single) => if single.service.first.stop <= stop <= single.service.last.stop {
+      :train
+    } else {
+      :closed
+    }
+  }
+}
+
+pub spec fn two_track_status(line: Line, plan: TwoTracks, stop: Int) -> Status {
   has_train = any service in plan.services { service.first.stop <= stop <= service.last.stop }
   is_on_route = any route in plan.routes { route.first <= stop <= route.last }
   if has_train { return :train }
   if is_on_route and line.stops.get(stop)?.has_bus_stop == true { :bus } else { :closed }
 }
 
-pub spec fn are_all_closed(line: Line, plan: LinePlan, from: Int, to: Int) -> Bool {
-  every stop in from..to { stop_status(line, plan, stop) == :closed }
+pub spec fn are_all_closed(line: Line, plan: TwoTracks, from: Int, to: Int) -> Bool {
+  every stop in from..to { two_track_status(line, plan, stop) == :closed }
 }
 
 pub spec fn line_offers(line: Line, plan: LinePlan, station: Text, status: Status) -> Bool {

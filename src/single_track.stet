@@ -22,14 +22,19 @@ pub data Stretch { first: Int, last: Int, first_crossing: Crossing, last_crossin
 
 fn Stretch.time(self, line: Line) -> Int { running_time(line.tunnels[@first..@last]) }
 
-// Along the stretch, both directions use the open track.
-pub data SingleTrack { stretch: Stretch, open_track: Track, margin: Int }
+// A service from terminal to terminal, whose two directions use the open track along the stretch.
+pub data SingleTrack { service: Service, stretch: Stretch, open_track: Track, margin: Int }
+
+// The platform that both directions use at this stop, or none if each has its own as usual.
+pub fn SingleTrack.shared_platform(self, stop: Int) -> Track? {
+  if @stretch.first < stop < @stretch.last { @open_track } else { none }
+}
 
 // Returns how trains pass a blockage on this line, or none if it has to close both tracks.
-pub fn past(line: Line, blocked: Blockage, open: [Bool]) -> (SingleTrack, Service)? {
+pub fn past(line: Line, blocked: Blockage, open: [Bool]) -> SingleTrack? {
   require open.size == line.tunnels.size
   claim match result {
-    some((single, service)) => terms.is_sound(line, blocked, open, single, service)
+    some(single) => terms.is_sound(line, blocked, open, single)
     none => terms.closes_both(line, blocked, open)
   }
 
@@ -37,7 +42,7 @@ pub fn past(line: Line, blocked: Blockage, open: [Bool]) -> (SingleTrack, Servic
   (closed, sharing) = (try blocked.only, try line.sharing)
   stretch = try shortest_stretch(line, blocked.place)
   service = try through_service(line, sharing, open, stretch)
-  (SingleTrack { stretch, open_track: closed.other(), margin: sharing.margin }, service)
+  SingleTrack { service, stretch, open_track: closed.other(), margin: sharing.margin }
 }
 
 // Of crossovers that give the same stretch, it takes the one that's listed first.

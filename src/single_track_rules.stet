@@ -136,15 +136,9 @@ pub spec fn is_timetabled(line: Line, from: Int, to: Int, margin: Int, service: 
 }
 
 // `open` says for each tunnel whether both its tracks are.
-pub spec fn is_sound(
-  line: Line,
-  blocked: Blockage,
-  open: [Bool],
-  single: SingleTrack,
-  service: Service,
-) -> Bool {
+pub spec fn is_sound(line: Line, blocked: Blockage, open: [Bool], single: SingleTrack) -> Bool {
   sharing = line.sharing else return false
-  (from, to) = (single.stretch.first, single.stretch.last)
+  (from, to, service) = (single.stretch.first, single.stretch.last, single.service)
   blocked.power == :on
     and blocked.only is not none
     and blocked.only != single.open_track

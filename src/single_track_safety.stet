@@ -9,11 +9,10 @@ import ./single_track_rules { position }
 import ./timetable
 import ./trains { Turn }
 
-// This is the blocked line's part of a sound plan, and it has this single track.
-spec fn answers(subway: Network, blocked: Blockage, plan: LinePlan, single: SingleTrack) -> Bool {
+// This is the blocked line's part of a sound plan.
+spec fn answers(subway: Network, blocked: Blockage, single: SingleTrack) -> Bool {
   0 <= blocked.line < subway.lines.size
-    and plan.one_track == single
-    and rules.is_sound_line_plan(subway, blocked, blocked.line, plan)
+    and rules.is_sound_line_plan(subway, blocked, blocked.line, :one_track(single))
 }
 
 // A position is a station or a tunnel, counted as in single_track_rules.stet.
@@ -39,20 +38,17 @@ spec fn place_of(turn: Turn) -> Int {
 pub proof fn no_train_enters_the_blocked_track(
   subway: Network,
   blocked: Blockage,
-  plan: LinePlan,
   single: SingleTrack,
   track: Track,
 ) {
-  require answers(subway, blocked, plan, single)
+  require answers(subway, blocked, single)
   claim every at: Int { not is_blocked(blocked, at, track_taken(single, track, at)) }
 
   // A crossover touches both tracks.
   claim not is_blocked(blocked, position(single.stretch.first_crossing), track)
   claim not is_blocked(blocked, position(single.stretch.last_crossing), track)
-  claim every service in plan.services {
-    not is_blocked(blocked, place_of(service.first), track)
-      and not is_blocked(blocked, place_of(service.last), track)
-  }
+  claim not is_blocked(blocked, place_of(single.service.first), track)
+    and not is_blocked(blocked, place_of(single.service.last), track)
 }
 
 // The blockage reaches this terminal, whose platform may be blocked too. A plan either says that it
@@ -83,14 +79,13 @@ pub proof fn no_train_enters_a_blocked_terminal(
 pub proof fn nobody_is_sent_to_a_closed_platform(
   subway: Network,
   blocked: Blockage,
-  plan: LinePlan,
   single: SingleTrack,
   stop: Int,
   usual: Track,
 ) {
-  require answers(subway, blocked, plan, single)
-  claim (plan.shared_platform(stop) else usual) == track_taken(single, usual, 2 * stop)
-  claim not is_blocked(blocked, 2 * stop, plan.shared_platform(stop) else usual)
+  require answers(subway, blocked, single)
+  claim (single.shared_platform(stop) else usual) == track_taken(single, usual, 2 * stop)
+  claim not is_blocked(blocked, 2 * stop, single.shared_platform(stop) else usual)
 }
 
 // The directions take turns, so one has the even turns and the other the odd. Times are in half
@@ -98,37 +93,28 @@ pub proof fn nobody_is_sent_to_a_closed_platform(
 pub proof fn opposite_trains_keep_apart(
   subway: Network,
   blocked: Blockage,
-  plan: LinePlan,
   single: SingleTrack,
   earlier: Int,
   later: Int,
 ) {
-  require answers(subway, blocked, plan, single), earlier < later
+  require answers(subway, blocked, single), earlier < later
 
   spec line = subway.lines[blocked.line]
   spec crossing_time = time_to(line, single.stretch.last) - time_to(line, single.stretch.first)
-  claim line.sharing is some(sharing) and every service in plan.services {
-    leaves = earlier * service.interval + 2 * crossing_time
-    later * service.interval >= leaves + 2 * sharing.margin
-  }
+  spec leaves = earlier * single.service.interval + 2 * crossing_time
+  claim line.sharing is some(sharing)
+    and later * single.service.interval >= leaves + 2 * sharing.margin
 }
 
 // Its trains exist, and are neither spares inside the stretch nor caught on the closed track.
-pub proof fn the_trains_are_there(
-  subway: Network,
-  blocked: Blockage,
-  plan: LinePlan,
-  single: SingleTrack,
-) {
-  require answers(subway, blocked, plan, single)
+pub proof fn the_trains_are_there(subway: Network, blocked: Blockage, single: SingleTrack) {
+  require answers(subway, blocked, single)
 
   spec line = subway.lines[blocked.line]
   spec (from, to) = (single.stretch.first, single.stretch.last)
-  claim every service in plan.services {
-    service.trains <= line.trains
-      and rules.can_keep_its_interval(line, service)
-      and timetable.always_leaves(line, from, to, service.trains)
-  }
+  claim single.service.trains <= line.trains
+    and rules.can_keep_its_interval(line, single.service)
+    and timetable.always_leaves(line, from, to, single.service.trains)
 
   timetable.trains_left_are_there(line, from, to)
 }
