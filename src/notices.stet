@@ -126,8 +126,8 @@ fn advice_by_station(subway: Network, plan: Plan) -> Map<Text, List<Sentence>> {
     if plan.lines[number].is_normal(line) { continue }
     news = news_for_other_lines(line, plan.lines[number])
     own_stations = Set.of(line.stops.map(stop => stop.station))
-    for station in advice.keys() {
-      if not own_stations.has(station) { advice.get_or_insert(station, []).extend(news) }
+    for station, edit sentences in advice {
+      if not own_stations.has(station) { sentences.extend(news) }
     }
   }
 
@@ -136,6 +136,11 @@ fn advice_by_station(subway: Network, plan: Plan) -> Map<Text, List<Sentence>> {
 
 // What each of the line's own stops hears of it, in order along the line.
 fn two_track_advice(line: Line, plan: TwoTracks, bus_interval: Int) -> List<List<Sentence>> {
+  if plan.is_normal(line) {
+    normal: List<Sentence> = [Sentence { text: " The {line.name} line is running normally." }]
+    return List.filled(line.stops.size, normal)
+  }
+
   news = gap_news(line, plan) + bus_news(line, plan, bus_interval)
   List.filled_by(line.stops.size, stop => news_from_here(line, plan, stop) + news)
 }
@@ -154,12 +159,8 @@ fn news_for_other_lines(line: Line, plan: LinePlan) -> List<Sentence> {
   }
 }
 
-// What this line offers at one of its stops.
+// What a line that has lost track still offers at one of its stops.
 fn news_from_here(line: Line, plan: TwoTracks, stop: Int) -> List<Sentence> {
-  if plan.is_normal(line) {
-    return [Sentence { text: " The {line.name} line is running normally." }]
-  }
-
   if plan.services.first_where(service => service.calls_at(stop)) is some(service) {
     ends = between(line, service.first.stop, service.last.stop)
     text = " {line.name} line trains from here only run {ends}, {how_often(service.interval)}."
@@ -225,11 +226,7 @@ fn one_track_news(line: Line, single: SingleTrack) -> Text {
 
 fn gap_news(line: Line, plan: TwoTracks) -> List<Sentence> {
   gaps = plan.gaps(line).map(((from, to)) => between(line, from, to))
-  if gaps.is_empty() {
-    []
-  } else {
-    [Sentence { text: " There are no {line.name} line trains {gaps.join(" or ")}." }]
-  }
+  [Sentence { text: " There are no {line.name} line trains {gaps.join(" or ")}." }]
 }
 
 fn bus_news(line: Line, plan: TwoTracks, interval: Int) -> List<Sentence> {
