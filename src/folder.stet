@@ -2,10 +2,8 @@
 import file_trees
 import io
 import system
-import ./index_pages
-import ./layout { Frame }
-import ./notices
-import ./plan_page
+import ./contents
+import ./layout
 import ./playbook { Playbook }
 
 // Marks a folder as this program's, since another site might have an index.html too. After its
@@ -17,10 +15,15 @@ pub data ForeignFile { name: Text }
 
 // Replaces the whole folder at once, so that an index never leads to another edition's pages.
 pub fn save(out: Path, book: Playbook, edition: Str) {
-  claim before file_trees.save_tree_with(target, _, _) { check_replaceable(target) returned _ }
-  claim if succeeds { check_all_listed(out) returned _ }
+  claim before file_trees.save_tree_with(target, _, _) {
+    check_names_and_kinds_only(target) returned _
+  }
 
-  check_replaceable(out)
+  claim if succeeds { check_list_if_marked(out) returned _ }
+
+  // This refuses most wrong folders before any time is spent. The list has to wait, since another
+  // run could still replace the folder between our reading its marker and listing its files.
+  check_names_and_kinds_only(out)
   options = system.TreeOptions {
     max_total_bytes: Size.largest(),
     max_entries: Size.largest(),
@@ -30,40 +33,23 @@ pub fn save(out: Path, book: Playbook, edition: Str) {
 
   file_trees.save_tree_with(out, options, tree => {
     var marker = "Edition {edition}. This folder is replaced each time the playbook is written.\n"
-    each_file(book, edition, (name, text) => {
+    contents.each_file(book, edition, (name, text) => {
       tree.add_file(name, fill: add => add(text))
       marker.add("{name}\n")
     })
 
     tree.add_file(marker_file, fill: add => add(marker))
 
-    // Writing can take seconds, so look again. No other run can replace the folder while we do.
-    check_replaceable(out)
-    check_all_listed(out)
+    // Writing can take seconds, so look again. No other run can replace the folder while we do, so
+    // now both checks can run, and each finds what the other misses.
+    check_names_and_kinds_only(out)
+    check_list_if_marked(out)
   })
 }
 
-fn each_file<E>(book: Playbook, edition: Str, add: fn(Str, Str) fails E) {
-  claim before plan_page.page(_, _, number, plan, _, _) { book.plans.get(number) == plan }
-
-  frame = Frame { network_name: book.subway.name, edition }
-  add(layout.index_file, index_pages.front_page(frame, book))
-  for line in 0..book.subway.lines.size {
-    add(layout.line_file(line), index_pages.line_page(frame, book, line))
-  }
-
-  for number, answers in book.blockages_by_plan() {
-    plan = book.plans[number]
-    stations = notices.for_plan(book.subway, plan)
-    add(
-      layout.plan_file(number),
-      plan_page.page(frame, book.subway, number, plan, answers, stations),
-    )
-    add(layout.messages_file(number), plan_page.messages(stations, book.subway.display))
-  }
-}
-
-fn check_replaceable(out: Path) {
+// Refuses a folder that has files but no marker, or has anything but plain files with pages' names.
+// It misses a page that somebody wrote by hand and named like ours.
+fn check_names_and_kinds_only(out: Path) {
   entries = io.list(out) catch io.Error { reason: :missing, .. } { return }
   is_marked = entries.any(entry => entry.name == marker_file)
   for entry in entries {
@@ -74,8 +60,9 @@ fn check_replaceable(out: Path) {
   }
 }
 
-// A name can't tell a plan that somebody wrote by hand from one of ours, but the marker's list can.
-fn check_all_listed(out: Path) {
+// Refuses a name that the marker doesn't list. It misses everything in a folder that has no marker,
+// and a folder or a link that has taken a listed name.
+fn check_list_if_marked(out: Path) {
   marker = io.read_text("{out}/{marker_file}") catch io.Error { reason: :missing, .. } { return }
   rows = marker.lines()
   listed = if rows.size > 1 { Set.of(rows[1..].map(row => Text(row))) } else { indexed_files(out) }
