@@ -14,7 +14,8 @@
    may write to the folder during a run, and the program has no access to the folder's parent.
 8. Trains going opposite ways are never on a single track together, or closer than the margin.
 9. Nobody is sent to a closed platform, even by a display.
-10. A display text is whole sentences of its message, in order, and is never longer than the display.
+10. A display text is whole sentences of its message, in order, and is never longer than the
+    display.
 
 ## Other rules that a user would notice
 
