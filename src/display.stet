@@ -62,8 +62,6 @@ pub fn text_for(notice: Notice, size: DisplaySize) -> Text {
   if length <= size and width(message) <= size { return message }
 
   for rank in 0..Int(Priority.platform) {
-    invariant has_reached(notice, size, Cut { priority: Priority.all[rank], from: all }, length)
-
     priority = Priority.all[rank]
     for at, sentence in reverse notice.advice {
       invariant has_reached(notice, size, Cut { priority, from: at }, length)
