@@ -14,14 +14,15 @@ import ./trains { Service }
 
 // The plans count too, since another version of this program may answer the same file differently.
 pub fn of(network_text: Str, book: Playbook) -> Text {
-  var text = "{network_text}["
+  var hash = sha256.Sha256.new()
+  hash.add("{network_text}[")
   for number, plan in book.plans {
-    if number > 0 { text.add(", ") }
-    text.add("Plan \{ lines: [{plan.lines.map(line => line_text(line)).join(", ")}] }")
+    if number > 0 { hash.add(", ") }
+    hash.add("Plan \{ lines: [{plan.lines.map(line => line_text(line)).join(", ")}] }")
   }
 
-  text.add("]{book.entries.map(entry => entry.plan)}")
-  codec.hex(sha256.sha256(text)).first_bytes(8)
+  hash.add("]{book.entries.map(entry => entry.plan)}")
+  codec.hex(hash.digest()).first_bytes(8)
 }
 
 fn line_text(plan: LinePlan) -> Text {
